@@ -1,0 +1,110 @@
+// The mill, which does the engine's arithmetic and says how many turns of the crank that takes.
+//
+// The real mechanism only adds or subtracts a column of wheels at a time. It multiplies by repeated
+// addition and divides by repeated subtraction, and each carry from one wheel to the next takes a
+// turn of its own. We don't move the wheels to count those. A carry takes 10 from one wheel and
+// gives 1 to the next, so it lowers the sum of the digits by exactly 9, and the digit sums before
+// and after tell how many there were.
+
+pub const wheels = 18
+pub const max_number = 999_999_999_999_999_999
+
+// What a column can hold: a sign and its wheels.
+pub type Number = Int where -max_number <= it <= max_number
+
+// A count of decimal places.
+pub type Places = u8 where it <= wheels
+
+pub type Arithmetic =
+  | add
+  | subtract
+  | multiply(Places)  // The product is stepped down by this many places.
+  | divide(Places)    // The dividend is stepped up by this many places.
+  | remainder
+
+pub type Jam = overflow | division_by_zero
+
+pub data Worked { answer: Number, turns: Int }
+
+pub const powers_of_ten: List<Int> = List.filled_by(wheels + 1, places => 10.pow(places))
+
+pub inline fn work(arithmetic: Arithmetic, first: Number, second: Number) -> Worked fails Jam {
+  match arithmetic {
+    :add => add(first, second)
+    :subtract => add(first, -second)
+    :multiply(places) => multiply(first, second, places)
+    :divide(places) => divide(first, second, places)
+    :remainder => remainder(first, second)
+  }
+}
+
+inline fn add(first: Number, second: Number) -> Worked fails Jam {
+  answer = Number.of(first + second) else fail :overflow
+
+  // If the signs differ, the mill takes the smaller number from the larger. It borrows just where
+  // adding the smaller one back would carry.
+  (a, b, total) = (digit_sum(first), digit_sum(second), digit_sum(answer))
+  lost = if (first < 0) == (second < 0) {
+    a + b - total
+  } else if first.abs() >= second.abs() {
+    total + b - a
+  } else {
+    total + a - b
+  }
+
+  Worked { answer, turns: 1 + lost / 9 }
+}
+
+// Each unit in each digit of the second number is one addition of the first.
+fn multiply(first: Number, second: Number, places: Places) -> Worked fails Jam {
+  product = i128(first) * second
+  stepped_down = if places == 0 { product } else { product / powers_of_ten[places] }
+  answer = Number.of(stepped_down) else fail :overflow
+
+  dropped = Number(product - stepped_down * powers_of_ten[places])
+  additions = digit_sum(second)
+  carries = (additions * digit_sum(first) - digit_sum(answer) - digit_sum(dropped)) / 9
+  Worked { answer, turns: additions + carries + places }
+}
+
+fn divide(dividend: Number, divisor: Number, places: Places) -> Worked fails Jam {
+  if divisor == 0 { fail :division_by_zero }
+  stepped_up = i128(dividend) * powers_of_ten[places]
+  quotient = Number.of(stepped_up / divisor) else fail :overflow
+
+  left_over = Number(stepped_up - i128(quotient) * divisor)
+  Worked {
+    answer: quotient,
+    turns: division_turns(dividend, divisor, quotient, left_over) + places,
+  }
+}
+
+fn remainder(dividend: Number, divisor: Number) -> Worked fails Jam {
+  if divisor == 0 { fail :division_by_zero }
+  left_over = dividend % divisor
+  Worked {
+    answer: left_over,
+    turns: division_turns(dividend, divisor, dividend / divisor, left_over),
+  }
+}
+
+// Each unit in each digit of the quotient is one subtraction of the divisor. Stepping the dividend
+// up only adds zeros, so that leaves its digit sum the same.
+fn division_turns(dividend: Number, divisor: Number, quotient: Number, left_over: Number) -> Int {
+  subtractions = digit_sum(quotient)
+  borrows = (subtractions * digit_sum(divisor) + digit_sum(left_over) - digit_sum(dividend)) / 9
+  subtractions + borrows
+}
+
+const four_digit_sums: List<u8> =
+  List.filled_by(10_000, n => u8(n / 1000 + n / 100 % 10 + n / 10 % 10 + n % 10))
+
+inline fn digit_sum(number: Number) -> Int {
+  var rest = u64(number.abs()), sum = 0
+  while rest >= 10_000 {
+    sum += four_digit_sums[Int(rest % 10_000)]
+    rest /= 10_000
+  }
+
+  sum + four_digit_sums[Int(rest)]
+}
