@@ -1,0 +1,147 @@
+// The engine, which draws cards from the two chains, and counts the turns of the crank.
+import ./cards { Column, Condition, Deck, Operation, Role, Variable, Winding }
+import ./mill { Jam, Number, Places }
+import ./store { Store }
+
+const draw_turns = 1
+const print_turns = 5
+const bell_turns = 1
+
+// The turn counter is a column like any other, so the crank has to stop when it's full.
+pub type TurnLimit = Int where 0 <= it <= mill.max_number
+
+// A position on a chain is the count of cards that have gone by, and so the next card's index.
+pub type Engine {
+  pub readonly store: Store,
+  pub readonly operation_at: Size = 0,
+  pub readonly variable_at: Size = 0,
+  pub readonly turns: Int = 0,
+}
+
+pub type Event =
+  | answer(Number, Places)
+  | bell
+  | finished  // by a halt card, or because both chains ended together
+  | paused    // at the turn limit
+
+pub type Chain = operations | variables
+
+// After a fault, both chains stand where they did before the operation that met it.
+pub type Fault =
+  | out_of_step(wanted: Role, variable_at: Size)
+  | variables_left_over
+  | jam(Jam, first: Number, second: Number)
+  | wound_off(Chain)
+
+// The columns have been set by hand, which takes no turns.
+pub fn Engine.new(store: Store) -> Engine { Engine { store } }
+
+// Cranks until something happens. No card is drawn once the turns have reached the limit, but one
+// that has been drawn is finished.
+pub fn Engine.run(edit self, deck: Deck, limit: TurnLimit) -> Event fails Fault {
+  while @operation_at < deck.operations.size {
+    if @turns >= limit { return :paused }
+    if @step(deck) is some(event) { return event }
+  }
+
+  if @variable_at < deck.variables.size { fail :variables_left_over }
+  :finished
+}
+
+// Carries out the next operation card. Each arm finds all of its variable cards before it moves a
+// wheel, so that chains which are out of step do no harm.
+inline fn Engine.step(edit self, deck: Deck) -> Event? fails Fault {
+  match deck.operations[@operation_at] {
+    :work(arithmetic) => {
+      first_card = @variable(deck, 0, :first)
+      second_card = @variable(deck, 1, :second)
+      result_card = @variable(deck, 2, :result)
+      @turns += draw_turns
+      first = @read(first_card)
+      second = @read(second_card)
+      worked = mill.work(arithmetic, first, second) catch jam { fail :jam(jam, first, second) }
+      @turns += worked.turns
+      @write(result_card.column, worked.answer)
+      @advance(3)
+      none
+    }
+    :set(number) => {
+      card = @variable(deck, 0, :set)
+      @turns += draw_turns
+      @write(card.column, number)
+      @advance(1)
+      none
+    }
+    :print(places) => {
+      card = @variable(deck, 0, :print)
+      number = @read(card)
+      @turns += draw_turns + print_turns
+      @advance(1)
+      :answer(number, places)
+    }
+    :wind(:always, winding) => {
+      @turns += draw_turns
+      @wind(deck, 0, winding)
+      none
+    }
+    :wind(condition, winding) => {
+      card = @variable(deck, 0, :test)
+      number = @read(card)
+      @turns += draw_turns
+      if is_met(condition, number) { @wind(deck, 1, winding) } else { @advance(1) }
+      none
+    }
+    :bell => {
+      @turns += draw_turns + bell_turns
+      @advance(0)
+      :bell
+    }
+    :halt => {
+      @turns += draw_turns
+      @advance(0)
+      :finished
+    }
+  }
+}
+
+// Returns the variable card that's this far ahead, which has to be punched for the role.
+inline fn Engine.variable(self, deck: Deck, ahead: Size, role: Role) -> Variable fails Fault {
+  at = @variable_at + ahead
+  if deck.variables.get(at) is some(card) and card.role == role { return card }
+  fail :out_of_step(role, at)
+}
+
+inline fn Engine.read(edit self, card: Variable) -> Number {
+  reading = @store.read(card.column, card.keeps)
+  @turns += reading.turns
+  reading.number
+}
+
+inline fn Engine.write(edit self, column: Column, number: Number) {
+  @turns += @store.write(column, number)
+}
+
+// Moves past the operation card and the variable cards that it used.
+inline fn Engine.advance(edit self, variables_used: Size) {
+  @operation_at += 1
+  @variable_at += variables_used
+}
+
+// Moves past the branch and the variable cards that it used, and winds both chains from there.
+inline fn Engine.wind(edit self, deck: Deck, variables_used: Size, winding: Winding) fails Fault {
+  operation_at = @operation_at + 1 + winding.operations
+  variable_at = @variable_at + variables_used + winding.variables
+  if not 0 <= operation_at <= deck.operations.size { fail :wound_off(:operations) }
+  if not 0 <= variable_at <= deck.variables.size { fail :wound_off(:variables) }
+
+  @operation_at = operation_at
+  @variable_at = variable_at
+  @turns += Int(winding.operations).abs() + Int(winding.variables).abs()
+}
+
+table is_met(condition: Condition, number: Number) -> Bool {
+  :always   | _ => true
+  :zero     | _ => number == 0
+  :nonzero  | _ => number != 0
+  :negative | _ => number < 0
+}
