@@ -1,0 +1,238 @@
+// Compares the engine with a slow model of README.md, which moves each chain a card at a time.
+import random
+import ./cards { Condition, Deck, Operation, Role, Variable, Winding }
+import ./engine { Engine }
+import ./store { Store }
+import ./wheel_model
+
+// What can be seen of a run. `log` has each answer and bell, with the turn that it came on.
+data Outcome { log: List<Text>, end: Text, turns: Int, columns: List<Int>, stands_at: (Int, Int) }
+
+const columns_used = 4
+
+type Model {
+  columns: List<Int>,
+  operation: Int = 0,
+  variable: Int = 0,
+  turns: Int = 0,
+  log: List<Text> = [],
+}
+
+fn roles_wanted(operation: Operation) -> List<Role> {
+  match operation {
+    :work(_) => [:first, :second, :result]
+    :set(_) => [:set]
+    :print(_) => [:print]
+    :wind(:always, _) | :bell | :halt => []
+    :wind(_, _) => [:test]
+  }
+}
+
+// Returns where a chain ends up and the cards that passed, or none if it comes off.
+fn wound(from: Int, distance: Int, size: Int) -> (Int, Int)? {
+  var at = from, passed = 0
+  while at != from + distance {
+    at += distance.sign()
+    passed += 1
+    if at < 0 or at > size { return none }
+  }
+
+  (at, passed)
+}
+
+// Carries out one card, and returns why the engine stopped, if it did.
+fn Model.step(edit self, deck: Deck) -> Text? {
+  operation = deck.operations[@operation]
+  roles = roles_wanted(operation)
+  for ahead, role in roles {
+    at = @variable + ahead
+    if at >= deck.variables.size or deck.variables[at].role != role {
+      return "out of step {role} {at}"
+    }
+  }
+
+  @turns += 1
+  group = deck.variables[@variable..@variable + roles.size]
+  var numbers = List<Int>(), answer: Int? = none
+  for card in group.filter(card => card.role is :first | :second | :print | :test) {
+    numbers.push(@columns[card.column])
+    if card.keeps { @turns += 1 } else { @columns[card.column] = 0 }
+    @turns += 1
+  }
+
+  var next = (@operation + 1, @variable + roles.size)
+  match operation {
+    :work(arithmetic) => {
+      worked = match arithmetic {
+        :add => wheel_model.add(numbers[0], numbers[1])
+        :subtract => wheel_model.add(numbers[0], -numbers[1])
+        :multiply(places) => wheel_model.multiply(numbers[0], numbers[1], places)
+        :divide(places) => wheel_model.divide(numbers[0], numbers[1], places)
+        :remainder => wheel_model.remainder(numbers[0], numbers[1])
+      }
+
+      (number, turns) = worked else return "jam {numbers[0]} {numbers[1]}"
+      answer = number
+      @turns += turns
+    }
+    :set(number) => answer = number
+    :print(places) => {
+      @turns += 5
+      @log.push("{@turns}: {numbers[0]} {places}")
+    }
+    :wind(condition, winding) => if is_taken(condition, numbers) {
+      (to, passed) =
+        wound(next.0, winding.operations, deck.operations.size) else return "off operations"
+      (other_to, other_passed) =
+        wound(next.1, winding.variables, deck.variables.size) else return "off variables"
+      next = (to, other_to)
+      @turns += passed + other_passed
+    }
+    :bell => {
+      @turns += 1
+      @log.push("{@turns}: bell")
+    }
+    :halt => {}
+  }
+
+  if answer is some(number) {
+    column = group[group.size - 1].column
+    @turns += if @columns[column] == 0 { 1 } else { 2 }
+    @columns[column] = number
+  }
+
+  (@operation, @variable) = next
+  if operation is :halt { "finished" } else { none }
+}
+
+fn is_taken(condition: Condition, tested: [Int]) -> Bool {
+  match condition {
+    :always => true
+    :zero => tested[0].sign() == 0
+    :nonzero => tested[0].sign() != 0
+    :negative => tested[0].sign() == -1
+  }
+}
+
+fn by_model(deck: Deck, start: [Int], limit: Int) -> Outcome {
+  var model = Model { columns: copy start }, end: Text? = none
+  while end is none {
+    end = if model.operation == deck.operations.size {
+      if model.variable == deck.variables.size { "finished" } else { "left over" }
+    } else if model.turns >= limit {
+      "paused"
+    } else {
+      model.step(deck)
+    }
+  }
+
+  Outcome {
+    log: model.log,
+    end: end else "",
+    turns: model.turns,
+    columns: model.columns,
+    stands_at: (model.operation, model.variable),
+  }
+}
+
+// Pauses every `stride` turns, which must make no difference.
+fn by_engine(deck: Deck, start: [Int], limit: Int, stride: Int) -> Outcome {
+  var store = Store()
+  for column, number in start { _ = store.write(u16(column), number) }
+  var machine = Engine(store), log = List<Text>(), end = ""
+  while end == "" {
+    event = machine.run(deck, min(machine.turns + stride, limit)) catch fault {
+      end = match fault {
+        :out_of_step(role, at) => "out of step {role} {at}"
+        :variables_left_over => "left over"
+        :jam(_, first, second) => "jam {first} {second}"
+        :wound_off(chain) => "off {chain}"
+      }
+
+      break
+    }
+
+    match event {
+      :answer(number, places) => log.push("{machine.turns}: {number} {places}")
+      :bell => log.push("{machine.turns}: bell")
+      :finished => end = "finished"
+      :paused => if machine.turns >= limit { end = "paused" }
+    }
+  }
+
+  Outcome {
+    log,
+    end,
+    turns: machine.turns,
+    columns: List.filled_by(columns_used, column => Int(machine.store.columns[column])),
+    stands_at: (machine.operation_at, machine.variable_at),
+  }
+}
+
+// A deck of random cards would stop at once. This one is in step, and most of its branches land in
+// step, though a few slip by a card or two.
+fn likely_deck(edit rng: random.Rng) -> Deck {
+  var operations = List.filled_by(1 + rng.below(12), _ => any_operation(edit rng))
+  var variables = List<Variable>(), starts: List<Int> = [0]
+  for operation in operations {
+    for role in roles_wanted(operation) {
+      keeps = role.is_read and rng.below(4) > 0
+      variables.push(Variable { role, column: u16(rng.below(columns_used)), keeps })
+    }
+
+    starts.push(variables.size)
+  }
+
+  for at, edit operation in operations {
+    :wind(condition, _) = operation else continue
+    target = rng.below(starts.size)
+    winding = Winding {
+      operations: i32(target - at - 1 + slip(edit rng)),
+      variables: i32(starts[target] - starts[at + 1] + slip(edit rng)),
+    }
+
+    operation = :wind(condition, winding)
+  }
+
+  Deck { operations, variables }
+}
+
+fn slip(edit rng: random.Rng) -> Int {
+  if rng.below(6) == 0 { rng.below(7) - 3 } else { 0 }
+}
+
+fn any_operation(edit rng: random.Rng) -> Operation {
+  match rng.below(16) {
+    0 | 1 => :work(:add)
+    2 | 3 => :work(:subtract)
+    4 => :work(:multiply(u8(rng.below(3))))
+    5 => :work(:divide(u8(rng.below(3))))
+    6 => :work(:remainder)
+    7 => :set(rng.below(2000) - 1000)
+    8 | 9 => :print(u8(rng.below(19)))
+    10 => :bell
+    11 => :halt
+    else => :wind(Condition.all[rng.below(4)], Winding { operations: 0, variables: 0 })
+  }
+}
+
+fn compare(seed: u64) -> Outcome {
+  var rng = random.new(seed)
+  deck = likely_deck(edit rng)
+  start = List.filled_by(columns_used, _ => rng.below(10.pow(rng.below(12))) - 3)
+  expected = by_model(deck, start, 500)
+  expect by_engine(deck, start, 500, stride: 500) == expected
+  expect by_engine(deck, start, 500, stride: 1 + rng.below(9)) == expected
+  expected
+}
+
+test "the engine agrees with the model" (seed: u64) { _ = compare(seed) }
+
+test "the engine agrees with the model on every way to end" {
+  ends = List.filled_by(600, seed => compare(u64(seed)).end)
+  for kind in [
+    "finished", "paused", "left over", "out of step", "jam", "off operations", "off variables",
+  ] {
+    expect ends.any(end => end.starts_with(kind))
+  }
+}
