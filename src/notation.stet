@@ -1,0 +1,39 @@
+// How cards are written for people to read.
+import ./cards { Condition, Operation, Variable }
+import ./mill { Places }
+
+pub fn operation_text(operation: Operation) -> Text {
+  match operation {
+    :work(:add) => "add"
+    :work(:subtract) => "subtract"
+    :work(:multiply(places)) => with_places("multiply", places)
+    :work(:divide(places)) => with_places("divide", places)
+    :work(:remainder) => "remainder"
+    :set(number) => "set {number}"
+    :print(places) => with_places("print", places)
+    :wind(condition, winding) => {
+      "{wind_word(condition)} {signed(winding.operations)} {signed(winding.variables)}"
+    }
+    :bell => "bell"
+    :halt => "halt"
+  }
+}
+
+pub fn variable_text(variable: Variable) -> Text {
+  "{variable.role} V{variable.column}{if variable.keeps { " keep" } else { "" }}"
+}
+
+pub table wind_word(condition: Condition) -> Str {
+  :always   => "wind"
+  :zero     => "wind-if-zero"
+  :nonzero  => "wind-if-nonzero"
+  :negative => "wind-if-negative"
+}
+
+fn with_places(word: Str, places: Places) -> Text {
+  if places == 0 { word } else { "{word} {places}" }
+}
+
+fn signed(distance: Int) -> Text {
+  if distance < 0 { "{distance}" } else { "+{distance}" }
+}
