@@ -53,6 +53,17 @@ pub table Flaw | message: Str {
   bad_column   | "names a column above V999"
 }
 
+// The variable cards that an operation uses, in order.
+pub fn roles_for(operation: Operation) -> List<Role> {
+  match operation {
+    :work(_) => [:first, :second, :result]
+    :set(_) => [:set]
+    :print(_) => [:print]
+    :wind(:always, _) | :bell | :halt => []
+    :wind(_, _) => [:test]
+  }
+}
+
 pub fn read_operations(bytes: [u8]) -> List<Operation> fails Damage {
   read_chain(bytes, operation_card_size, card => decode_operation(card[0], card.load_be64(1)))
 }

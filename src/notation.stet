@@ -1,6 +1,6 @@
 // How cards are written for people to read.
-import ./cards { Condition, Operation, Variable }
-import ./mill { Places }
+import ./cards { Column, Condition, Operation, Variable }
+import ./mill { Number, Places }
 
 pub fn operation_text(operation: Operation) -> Text {
   match operation {
@@ -37,3 +37,11 @@ fn with_places(word: Str, places: Places) -> Text {
 fn signed(distance: Int) -> Text {
   if distance < 0 { "{distance}" } else { "+{distance}" }
 }
+
+// Reads a column's name, such as "V12".
+pub fn parse_column(word: Str) -> Column? {
+  digits = try word.strip_prefix("V")
+  Column.of(try digits.parse_digits(10))
+}
+
+pub fn parse_number(word: Str) -> Number? { Number.of(try word.to_int()) }

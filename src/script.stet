@@ -1,0 +1,199 @@
+// Reads a script, which is the text that a deck is punched from. Each line has this form, and any
+// part may be left out:
+//
+//   label: operation | variable card, variable card  # comment
+//
+// What's left of the bar goes on the operation chain, and what's right of it on the variable chain.
+// Nothing here asks that the chains be in step. That's for the engine to find.
+import ./cards { Condition, Deck, Operation, Role, Variable, Winding }
+import ./mill { Places }
+import ./notation
+
+pub data Mistake { line_number: Int, message: Text }
+
+// A mistake whose line isn't known yet.
+type Problem { message: Text }
+
+// A place on each chain, as the count of the cards before it.
+data Position { operations: Size, variables: Size }
+
+// A branch is finished last, since its labels may come later. Each target is a label or a distance.
+data Branch {
+  line_number: Int,
+  condition: Condition,
+  at: Position,
+  operations_target: Str,
+  variables_target: Str,
+}
+
+type Draft {
+  deck: Deck = Deck { operations: [], variables: [] },
+  labels: Map<Text, Position> = Map(),
+  branches: List<Branch> = [],
+}
+
+pub fn parse(text: Str) -> Deck fails Mistake {
+  var draft = Draft {}
+  for index, line in text.trim_prefix("\u{feff}").lines() {
+    draft.add_line(line, index + 1) catch problem {
+      fail Mistake { line_number: index + 1, message: problem.message }
+    }
+  }
+
+  for branch in draft.branches {
+    winding = winding_of(branch, draft.labels) catch problem {
+      fail Mistake { line_number: branch.line_number, message: problem.message }
+    }
+
+    draft.deck.operations[branch.at.operations] = :wind(branch.condition, winding)
+  }
+
+  take draft.deck
+}
+
+fn Draft.position(self) -> Position {
+  Position { operations: @deck.operations.size, variables: @deck.variables.size }
+}
+
+fn Draft.add_line(edit self, line: Str, line_number: Int) fails Problem {
+  from line
+
+  (left, right) = line.cut('#').0.cut('|')
+  (before_colon, after_colon) = left.cut(':')
+  if after_colon is not none { @add_label(before_colon.trim()) }
+
+  words = (after_colon else left).words().list()
+  roles = if words.is_empty() { [] } else { cards.roles_for(@add_operation(words, line_number)) }
+  if right is some(variables) and not variables.is_blank() {
+    @deck.variables.append(parse_variables(variables, roles))
+  }
+}
+
+fn Draft.add_label(edit self, label: Str) fails Problem {
+  if not is_label(label) { fail Problem { message: "\"{label}\" can't be a label" } }
+  if @labels.has(label) {
+    fail Problem { message: "there's already a label \"{label}\"" }
+  }
+
+  @labels[label] = @position()
+}
+
+fn is_label(word: Str) -> Bool {
+  word.get(0) is some(first)
+    and first.is_letter()
+    and word.bytes.all(c => c.is_letter() or c.is_digit() or c is '-' | '_')
+}
+
+fn Draft.add_operation(edit self, words: [Str], line_number: Int) -> Operation fails Problem {
+  from words
+
+  operation = if Condition.all.first_where(c => notation.wind_word(c) == words[0])
+      is some(condition) {
+    (operations_target, variables_target) = match words[1..] {
+      [label] if is_label(label) => (label, label)
+      [for_operations, for_variables] => (for_operations, for_variables)
+      else => fail Problem {
+        message: "{words[0]} takes a label, or a label or distance for each chain",
+      }
+    }
+
+    @branches.push(Branch {
+      line_number,
+      condition,
+      at: @position(),
+      operations_target,
+      variables_target,
+    })
+
+    Operation.wind(condition, Winding { operations: 0, variables: 0 })
+  } else {
+    parse_operation(words)
+  }
+
+  @deck.operations.push(operation)
+  operation
+}
+
+fn parse_operation(words: [Str]) -> Operation fails Problem {
+  match words {
+    ["add"] => :work(:add)
+    ["subtract"] => :work(:subtract)
+    ["multiply"] => :work(:multiply(0))
+    ["multiply", places] => :work(:multiply(parse_places(places)))
+    ["divide"] => :work(:divide(0))
+    ["divide", places] => :work(:divide(parse_places(places)))
+    ["remainder"] => :work(:remainder)
+    ["set", number] => :set(notation.parse_number(number)
+      else fail Problem { message: "\"{number}\" isn't a whole number of at most 18 digits" })
+    ["print"] => :print(0)
+    ["print", places] => :print(parse_places(places))
+    ["bell"] => :bell
+    ["halt"] => :halt
+    else => fail Problem { message: "\"{words.join(" ")}\" isn't an operation" }
+  }
+}
+
+fn parse_places(word: Str) -> Places fails Problem {
+  if word.parse_digits(10) is some(count) and Places.of(count) is some(places) { return places }
+  fail Problem { message: "\"{word}\" isn't a count of places from 0 to 18" }
+}
+
+// A card may leave its role to the line's operation, if the line has as many cards as that needs.
+fn parse_variables(text: Str, roles: [Role]) -> List<Variable> fails Problem {
+  texts = text.split(',').list()
+  var variables = List<Variable>()
+  for at, card in texts {
+    variables.push(parse_variable(card, if texts.size == roles.size { roles[at] } else { none }))
+  }
+
+  variables
+}
+
+fn parse_variable(text: Str, usual_role: Role?) -> Variable fails Problem {
+  words = text.words().list()
+  keeps = words.last() == "keep"
+  (role, name) = match words[..words.size - Int(keeps)] {
+    [name] => (
+      usual_role else fail Problem {
+        message: "\"{name}\" needs a role, unless the line has just the cards that its operation uses",
+      },
+      name,
+    )
+    [word, name] =>
+      (Role.from_name(word) else fail Problem { message: "\"{word}\" isn't a role" }, name)
+    else => fail Problem { message: "\"{text.trim()}\" isn't a variable card" }
+  }
+
+  column = notation.parse_column(name)
+    else fail Problem { message: "\"{name}\" isn't a column from V0 to V999" }
+  if keeps and not role.is_read {
+    fail Problem { message: "a \"{role}\" card writes its column, so it can't keep it" }
+  }
+
+  Variable { role, column, keeps }
+}
+
+// The engine winds from where the chains stand once it has drawn the branch and any test card.
+fn winding_of(branch: Branch, labels: Map<Text, Position>) -> Winding fails Problem {
+  test_cards = Int(branch.condition != :always)
+  Winding {
+    operations: distance(
+      branch.operations_target,
+      labels,
+      to => to.operations - (branch.at.operations + 1),
+    ),
+    variables: distance(
+      branch.variables_target,
+      labels,
+      to => to.variables - (branch.at.variables + test_cards),
+    ),
+  }
+}
+
+fn distance(target: Str, labels: Map<Text, Position>, cards_to: fn(Position) -> Int) -> i32
+    fails Problem {
+  count = target.to_int()
+    else labels.get(target).map(position => cards_to(position))
+    else fail Problem { message: "there's no label \"{target}\"" }
+  i32.of(count) else fail Problem { message: "{target} is too far for one card to wind" }
+}

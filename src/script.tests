@@ -1,0 +1,59 @@
+test "roles come from the operation, or are written out" {
+  expected = Deck {
+    operations: [:work(:multiply(2))],
+    variables: [
+      Variable { role: :first, column: 1, keeps: true },
+      Variable { role: :second, column: 20 },
+      Variable { role: :result, column: 999 },
+    ],
+  }
+
+  expect parse("multiply 2 | V1 keep, V20, V999") == expected
+  expect parse("multiply 2 | first V1 keep  # a: b | c\r\n\n | second V20, result V999") == expected
+  expect parse("\u{feff}multiply 2 |\n|first V1 keep,second V20,result V999\n") == expected
+}
+
+fn windings(text: Str) -> List<(Int, Int)> {
+  parse(text).operations.filter_map(operation => {
+    :wind(_, winding) = operation else return none
+    (Int(winding.operations), Int(winding.variables))
+  })
+}
+
+test windings {
+  "here: wind here"                        => [(-1, 0)]
+  "here: wind-if-zero here | V0"           => [(-1, -1)]
+  "wind end\nadd | V0, V1, V2\nend:"       => [(1, 3)]
+  "a: add | V0, V1, V2\nb: print | V2\nwind-if-negative a b | V2" => [(-3, -2)]
+  "a: bell\nwind a +0\nwind -2147483648 7" => [(-2, 0), (-2_147_483_648, 7)]
+}
+
+fn mistake_in(text: Str) -> Text {
+  _ = parse(text) catch mistake { return "{mistake.line_number}: {mistake.message}" }
+  "none"
+}
+
+test mistake_in {
+  "bell\n\nwhistle"         => `3: "whistle" isn't an operation`
+  "add 3"                   => `1: "add 3" isn't an operation`
+  "set 1000000000000000000" => `1: "1000000000000000000" isn't a whole number of at most 18 digits`
+  "print 19"                => `1: "19" isn't a count of places from 0 to 18`
+  "print | V1000"           => `1: "V1000" isn't a column from V0 to V999`
+  "add | V1, V2"            => `1: "V1" needs a role, unless the line has just the cards that its operation uses`
+  "| third V1"              => `1: "third" isn't a role`
+  "| first V1,"             => `1: "" isn't a variable card`
+  "set 1 | V1 keep"         => `1: a "set" card writes its column, so it can't keep it`
+  "a:\na:"                  => `2: there's already a label "a"`
+  "7: bell"                 => `1: "7" can't be a label`
+  "wind nowhere\nbell"      => `1: there's no label "nowhere"`
+  "wind 3"                  => "1: wind takes a label, or a label or distance for each chain"
+  "wind 2147483648 0"       => "1: 2147483648 is too far for one card to wind"
+}
+
+test "a damaged script gives a deck or a mistake, and never a panic" (at: u16, byte: u8?) {
+  var bytes =
+    copy "a: set -5 | V0\ndivide 3 | V0 keep, second V1, V2\nwind-if-zero a +1 | V2 # c".bytes
+  index = Int(at) % bytes.size
+  if byte is some(new) { bytes[index] = new } else { bytes.truncate(index) }
+  _ = mistake_in(bytes.utf8_lossy())
+}
