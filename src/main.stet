@@ -6,11 +6,14 @@ import ./cards { Damage, Deck }
 import ./engine { Chain, Engine, Fault, TurnLimit }
 import ./mill
 import ./report { Pace }
+import ./script { Mistake }
 import ./store { Store }
 
 // Emulates a crank-driven calculating engine that's run by two chains of punched cards.
 type Command =
   | run(operations: cli.File, variables: cli.File, RunOptions)  // crank the engine
+  // make both chains from text
+  | punch(script: cli.File, operations: cli.File, variables: cli.File)
 
 data RunOptions {
   rpm: Pace = 30,                          // turns of the crank in a minute
@@ -26,10 +29,10 @@ table Ending | words: Str | exit_code: u8 {
   turn_limit | "gave up"  | 3
 }
 
-const bad_input_exit_code = 2
+const bad_file_exit_code = 2
 
 // What's wrong with a file that the user gave.
-type BadInput { message: Text }
+type BadFile { message: Text }
 
 // Output is flushed this often, so that an engine that never halts still shows its answers.
 const turns_between_flushes = 1 << 24
@@ -38,11 +41,11 @@ fn main() -> u8 {
   command = cli.read<Command>("brass-mill") catch e { return cli.report(e) }
   perform(command) catch e {
     match e {
-      BadInput(bad) => complain(bad.message)
+      BadFile(bad) => complain(bad.message)
       io.Error(error) => complain("{error}")
     }
 
-    bad_input_exit_code
+    bad_file_exit_code
   }
 }
 
@@ -51,6 +54,33 @@ fn complain(message: Str) { Log.line("brass-mill: {system.unquoted_line(message)
 fn perform(command: Command) -> u8 {
   match command {
     :run(operations, variables, options) => run(read_deck(operations, variables), options).exit_code
+    :punch(source, operations, variables) => {
+      punch(source, operations.path(), variables.path())
+      0
+    }
+  }
+}
+
+fn punch(source: cli.File, operations: Path, variables: Path) {
+  deck = script.parse(io.read_text(source.path())) catch Mistake(mistake) {
+    fail BadFile { message: "{source.text()}:{mistake.line_number}: {mistake.message}" }
+  }
+
+  refuse_same_file(source.path(), operations)
+  refuse_same_file(source.path(), variables)
+  refuse_same_file(operations, variables)
+  io.save(operations, cards.punch_operations(deck.operations))
+
+  // Two names for one file can't be told apart until it exists.
+  refuse_same_file(operations, variables)
+  io.save(variables, cards.punch_variables(deck.variables)) catch e {
+    fail BadFile { message: "{e}, so only the operation chain is new" }
+  }
+}
+
+fn refuse_same_file(a: Path, b: Path) {
+  if io.is_same_file(a, b) {
+    fail BadFile { message: "the script and the two chains have to be three different files" }
   }
 }
 
@@ -65,9 +95,9 @@ fn read_deck(operations: cli.File, variables: cli.File) -> Deck {
   }
 }
 
-fn damaged(file: cli.File, chain: Chain, damage: Damage) -> BadInput {
+fn damaged(file: cli.File, chain: Chain, damage: Damage) -> BadFile {
   card = "{report.chain_word(chain)} card {damage.card_number}"
-  BadInput { message: "{file.text()}: {card} {damage.flaw.message}" }
+  BadFile { message: "{file.text()}: {card} {damage.flaw.message}" }
 }
 
 fn run(deck: Deck, options: RunOptions) -> Ending {

@@ -1,5 +1,7 @@
 // These tests run the real main on a simulated machine.
-import server/scenarios { CommandResult, run_command, start_command, write_file }
+import server/scenarios {
+  CommandResult, read_file, read_file_bytes, run_command, start_command, write_file,
+}
 
 fn with_tool(scene: fn()) { scenarios.run(main, autostart: false, scene) }
 
@@ -81,5 +83,76 @@ test "a reader that goes away ends the tool with 141" with scenarios {
     process = start_command("run ops vars")
     process.close_output()
     expect process.wait_for_exit(1m) == 141
+  })
+}
+
+fn run_script(text: [u8], options: Str = "") -> CommandResult {
+  write_file("script", text)
+  expect run_command("punch script ops vars") == CommandResult {}
+  run_command("run ops vars {options}")
+}
+
+test "a script is punched as bytes" with scenarios {
+  with_tool(() => {
+    _ = run_script("set 99 | V1\nadd | V1 keep, V1, V2\nprint 1 | V2\nbell")
+    expect read_file_bytes("ops") == doubling_operations
+    expect read_file_bytes("vars") == doubling_variables
+  })
+}
+
+test "punch writes nothing for a script with a mistake, and never over the script" with scenarios {
+  with_tool(() => {
+    write_file("script", "bell\nwhistle")
+    expect run_command("punch script ops vars") == CommandResult {
+      exit_code: 2,
+      stderr: "brass-mill: script:2: \"whistle\" isn't an operation\n",
+    }
+
+    expect read_file("ops") is none and read_file("vars") is none
+
+    write_file("script", "bell")
+    for outputs in ["script vars", "ops ./script", "ops ./ops"] {
+      expect run_command("punch script {outputs}").stderr.contains("three different files")
+    }
+
+    expect read_file("script") == "bell"
+    expect run_command("punch script ops missing/vars").stderr
+      .contains("only the operation chain is new")
+  })
+}
+
+test "the other faults name their card" with scenarios {
+  with_tool(() => {
+    expect run_script("set 999999999999999999 | V0\nadd | V0 keep, V0, V0").stderr
+      == "brass-mill: overflow: operation card 2 (add) of 999999999999999999 and 999999999999999999 needs more than 18 wheels\n"
+    expect run_script("set 7 | V0\ndivide | V0 keep, V1, V2").stderr
+      == "brass-mill: division by zero: operation card 2 (divide) of 7 and 0\n"
+    expect run_script("wind +0 -1").stderr
+      == "brass-mill: operation card 1 (wind +0 -1) would wind the variable chain past its end\n"
+  })
+}
+
+const squares: [u8] = embed "../decks/squares.txt"
+const slipped: [u8] = embed "../decks/slipped.txt"
+const pi: [u8] = embed "../decks/pi.txt"
+const invoice: [u8] = embed "../decks/invoice.txt"
+
+test "the sample decks" with scenarios {
+  with_tool(() => {
+    // The turns were counted by hand: 4 to set up, passes of 37, 36 and 23, and 2 for the bell.
+    expect run_script(squares).stdout == """
+      0d 00:00:40  9
+      0d 00:01:52  4
+      0d 00:03:02  1
+      0d 00:03:24  bell
+      finished after 102 turns: 3 minutes 24 seconds at 30 turns a minute
+
+      """
+    expect run_script(slipped).stderr
+      == "brass-mill: out of step: operation card 3 (multiply) needs a \"first\" card, but met variable card 4 (second V0 keep)\n"
+
+    // Cutting each term short leaves the sum 44 below pi's true ...79323.
+    expect run_script(pi).stdout.contains("  3.14159265358979279\n")
+    expect run_script(invoice).stdout.contains("  67.25\n")
   })
 }
