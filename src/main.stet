@@ -4,6 +4,7 @@ import io
 import system
 import ./cards { Damage, Deck }
 import ./engine { Chain, Engine, Fault, TurnLimit }
+import ./listing
 import ./mill
 import ./report { Pace }
 import ./script { Mistake }
@@ -13,6 +14,7 @@ import ./store { Store }
 type Command =
   | run(operations: cli.File, variables: cli.File, RunOptions)  // crank the engine
   // make both chains from text
+  | list(operations: cli.File, variables: cli.File)             // print both chains as a script
   | punch(script: cli.File, operations: cli.File, variables: cli.File)
 
 data RunOptions {
@@ -56,6 +58,10 @@ fn perform(command: Command) -> u8 {
     :run(operations, variables, options) => run(read_deck(operations, variables), options).exit_code
     :punch(source, operations, variables) => {
       punch(source, operations.path(), variables.path())
+      0
+    }
+    :list(operations, variables) => {
+      listing.each_line(read_deck(operations, variables), line => Console.print(line))
       0
     }
   }

@@ -156,3 +156,10 @@ test "the sample decks" with scenarios {
     expect run_script(invoice).stdout.contains("  67.25\n")
   })
 }
+
+test "what list prints runs as the first deck did" with scenarios {
+  with_tool(() => {
+    first_run = run_script(invoice)
+    expect run_script(run_command("list ops vars").stdout) == first_run
+  })
+}
