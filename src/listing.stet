@@ -7,10 +7,8 @@ import ./notation
 pub fn each_line(deck: Deck, show: fn(Str)) {
   var variable_at: Size = 0
   for operation_at, operation in deck.operations {
-    group = cards_that_fit(operation, deck.variables[variable_at..])
-    numbers = if group.is_empty() { "" } else { " | {span(variable_at, group.size)}" }
-    show("{cards_text(operation, group).pad_end(cards_width)} # {operation_at + 1}{numbers}")
-    variable_at += group.size
+    show(line(deck, operation_at, variable_at))
+    variable_at += count_that_fit(operation, deck.variables[variable_at..])
   }
 
   for at in variable_at..deck.variables.size {
@@ -22,21 +20,28 @@ pub fn each_line(deck: Deck, show: fn(Str)) {
 const operation_width = 24
 const cards_width = 72
 
-// The variable cards at the start of `ahead` that are the ones for this operation.
-pub fn cards_that_fit(operation: Operation, ahead: [Variable]) -> [Variable] {
-  from ahead
+// One operation card, the variable cards that it would use from `variable_at` on, and their
+// numbers.
+pub fn line(deck: Deck, operation_at: Size, variable_at: Size) -> Text {
+  operation = deck.operations[operation_at]
+  count = count_that_fit(operation, deck.variables[variable_at..])
+  var text = notation.operation_text(operation), numbers = "{operation_at + 1}"
+  if count > 0 {
+    group =
+      deck.variables[variable_at..variable_at + count].map(card => notation.variable_text(card))
+    text = "{text.pad_end(operation_width)} | {group.join(", ")}"
+    numbers.add(" | {span(variable_at, count)}")
+  }
 
+  "{text.pad_end(cards_width)} # {numbers}"
+}
+
+// How many of the cards ahead are the ones for this operation.
+fn count_that_fit(operation: Operation, ahead: [Variable]) -> Size {
   roles = cards.roles_for(operation)
   var count = 0
   while count < roles.size and ahead.get(count)?.role == roles[count] { count += 1 }
-  ahead[..count]
-}
-
-// As in "print 2 | print V7 keep".
-pub fn cards_text(operation: Operation, group: [Variable]) -> Text {
-  text = notation.operation_text(operation)
-  if group.is_empty() { return text }
-  "{text.pad_end(operation_width)} | {group.map(card => notation.variable_text(card)).join(", ")}"
+  count
 }
 
 fn span(at: Size, count: Size) -> Text {

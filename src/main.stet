@@ -2,10 +2,11 @@
 import cli
 import io
 import system
-import ./cards { Damage, Deck }
+import ./cards { Column, Damage, Deck }
 import ./engine { Chain, Engine, Fault, TurnLimit }
 import ./listing
-import ./mill
+import ./mill { Number }
+import ./notation
 import ./report { Pace }
 import ./script { Mistake }
 import ./store { Store }
@@ -18,12 +19,30 @@ type Command =
   | punch(script: cli.File, operations: cli.File, variables: cli.File)
 
 data RunOptions {
-  rpm: Pace = 30,                          // turns of the crank in a minute
-  max_turns: TurnLimit = mill.max_number,  // draw no more cards after this many turns
+  presets: List<Preset>,  // set a column by hand before the run
+  rpm: Pace = 30,         // turns of the crank in a minute
+  max_turns: TurnLimit?,  // draw no more cards after this many turns
+  trace: Bool,            // print each card as it's drawn
+  columns: Bool,          // print the columns that aren't at zero when the engine stops
+}
+
+data Preset { column: Column, number: Number }
+
+Preset is Shown {
+  fn text(self) -> Text { "V{@column}={@number}" }
+}
+
+Preset is FromText {
+  misfit = "must be like V7=-12, with a column up to V999 and at most 18 digits"
+
+  fn read(text: Str) -> Preset? {
+    (name, value) = text.cut('=')
+    Preset { column: try notation.parse_column(name), number: try notation.parse_number(try value) }
+  }
 }
 
 Command is cli.Cli
-RunOptions is cli.Cli
+RunOptions is cli.Cli { presets as "--set COLUMN=N" }
 
 table Ending | words: Str | exit_code: u8 {
   finished   | "finished" | 0
@@ -107,11 +126,20 @@ fn damaged(file: cli.File, chain: Chain, damage: Damage) -> BadFile {
 }
 
 fn run(deck: Deck, options: RunOptions) -> Ending {
-  var machine = Engine(Store())
+  var store = Store()
+  for preset in options.presets { _ = store.write(preset.column, preset.number) }
+
+  var machine = Engine(store)
   ending = crank(edit machine, deck, options) catch Fault(fault) {
     flush()
     complain(report.fault_text(fault, machine, deck))
     Ending.fault
+  }
+
+  if options.columns {
+    for column, number in machine.store.columns {
+      if number != 0 { Console.print("V{column} = {number}") }
+    }
   }
 
   Console.print("{ending.words} after {report.cranking(machine.turns, options.rpm)}")
@@ -120,20 +148,31 @@ fn run(deck: Deck, options: RunOptions) -> Ending {
 
 // Prints each answer and bell as it comes, until the engine stops.
 fn crank(edit machine: Engine, deck: Deck, options: RunOptions) -> Ending {
+  limit = options.max_turns else mill.max_number
+
+  // Every card takes a turn or more, so a stride of one turn draws a single card.
+  stride = if options.trace { 1 } else { turns_between_flushes }
   loop {
-    pause_at = min(machine.turns + turns_between_flushes, options.max_turns)
-    match machine.run(deck, pause_at) {
-      :answer(number, places) => {
-        Console.print(
-          "{report.clock(machine.turns, options.rpm)}  {report.decimal(number, places)}"
-        )
-      }
-      :bell => Console.print("{report.clock(machine.turns, options.rpm)}  bell")
+    if options.trace and machine.turns < limit and machine.operation_at < deck.operations.size {
+      print_timed(
+        machine,
+        options.rpm,
+        listing.line(deck, machine.operation_at, machine.variable_at),
+      )
+    }
+
+    match machine.run(deck, min(machine.turns + stride, limit)) {
+      :answer(number, places) => print_timed(machine, options.rpm, report.decimal(number, places))
+      :bell => print_timed(machine, options.rpm, "bell")
       :finished => return :finished
-      :paused if machine.turns >= options.max_turns => return :turn_limit
-      :paused => flush()
+      :paused if machine.turns >= limit => return :turn_limit
+      :paused => if not options.trace { flush() }
     }
   }
+}
+
+fn print_timed(machine: Engine, pace: Pace, text: Str) {
+  Console.print("{report.clock(machine.turns, pace)}  {text}")
 }
 
 // If output is lost, the runtime reports that and fails the run.

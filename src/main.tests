@@ -163,3 +163,32 @@ test "what list prints runs as the first deck did" with scenarios {
     expect run_script(run_command("list ops vars").stdout) == first_run
   })
 }
+
+test "columns can be set by hand, and shown at the end" with scenarios {
+  with_tool(() => {
+    expect run_script(
+      "add | V1 keep, V2, V999",
+      "--set V1=5 --set V2=9 --set V2=-7 --columns",
+    ).stdout == """
+      V1 = 5
+      V999 = -2
+      finished after 6 turns: 12 seconds at 30 turns a minute
+
+      """
+    for preset in ["V1", "V1000=1", "1=1", "V1=1000000000000000000"] {
+      expect run_command("run ops vars --set {preset}").exit_code == 2
+    }
+  })
+}
+
+test "a trace shows each card that's drawn, and changes nothing else" with scenarios {
+  with_tool(() => {
+    plain = run_script(squares)
+    lines = run_command("run ops vars --trace").stdout.lines().map(line => "{line}\n")
+    expect lines.filter(line => not line.contains("#")).join("") == plain.stdout
+    expect lines.count(line => line.contains("#")) == 15
+    expect lines[2]
+      == "0d 00:00:08  multiply                 | first V0 keep, second V0 keep, result V2      # 3 | 3-5\n"
+    expect run_command("run ops vars --trace --max-turns 4").stdout.count("#") == 2
+  })
+}
