@@ -192,3 +192,12 @@ test "a trace shows each card that's drawn, and changes nothing else" with scena
     expect run_command("run ops vars --trace --max-turns 4").stdout.count("#") == 2
   })
 }
+
+const primes: [u8] = embed "../decks/primes.txt"
+
+test "days of cranking count the primes below 1,000" with scenarios {
+  with_tool(() => {
+    expect run_script(primes, "--set V0=1000").stdout
+      .starts_with("4d 13:04:22  168\n4d 13:04:36  997\n")
+  })
+}

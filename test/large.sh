@@ -1,0 +1,28 @@
+#!/bin/sh
+# Runs the built program, $PROGRAM, on years of cranking and on very long chains.
+set -eu
+
+# There are 9,592 primes below 100,000, and the last is 99,991.
+"$PROGRAM" punch "$(dirname "$0")/../decks/primes.txt" ops vars
+timeout 30 "$PROGRAM" run ops vars --set V0=100000 > out
+grep -q '  9592$' out
+grep -q '  99991$' out
+grep -q '^finished after .* turns: [0-9],[0-9]* days' out
+
+# Half a million sums are wound past, forward and then back, 50,000 times. A pass takes 2 turns for
+# its two cards, 2,000,000 to wind forward and 2,000,002 to wind back.
+{
+  echo 'top: wind bottom'
+  awk 'BEGIN { for (i = 0; i < 500000; i++) print "add | V1, V2, V3" }'
+  echo 'bottom: wind top'
+} > long.txt
+"$PROGRAM" punch long.txt ops vars
+code=0
+timeout 30 "$PROGRAM" run ops vars --max-turns 200000200000 > out || code=$?
+[ "$code" = 3 ]
+grep -q '^gave up after 200,000,200,000 turns' out
+
+"$PROGRAM" list ops vars > listed.txt
+"$PROGRAM" punch listed.txt ops2 vars2
+cmp ops ops2
+cmp vars vars2
