@@ -56,7 +56,7 @@ inline fn add(first: Number, second: Number) -> Worked fails Jam {
 }
 
 // Each unit in each digit of the second number is one addition of the first.
-fn multiply(first: Number, second: Number, places: Places) -> Worked fails Jam {
+inline fn multiply(first: Number, second: Number, places: Places) -> Worked fails Jam {
   product = i128(first) * second
   stepped_down = if places == 0 { product } else { product / powers_of_ten[places] }
   answer = Number.of(stepped_down) else fail :overflow
@@ -90,7 +90,12 @@ fn remainder(dividend: Number, divisor: Number) -> Worked fails Jam {
 
 // Each unit in each digit of the quotient is one subtraction of the divisor. Stepping the dividend
 // up only adds zeros, so that leaves its digit sum the same.
-fn division_turns(dividend: Number, divisor: Number, quotient: Number, left_over: Number) -> Int {
+inline fn division_turns(
+  dividend: Number,
+  divisor: Number,
+  quotient: Number,
+  left_over: Number,
+) -> Int {
   subtractions = digit_sum(quotient)
   borrows = (subtractions * digit_sum(divisor) + digit_sum(left_over) - digit_sum(dividend)) / 9
   subtractions + borrows
@@ -99,12 +104,16 @@ fn division_turns(dividend: Number, divisor: Number, quotient: Number, left_over
 const four_digit_sums: List<u8> =
   List.filled_by(10_000, n => u8(n / 1000 + n / 100 % 10 + n / 10 % 10 + n % 10))
 
-inline fn digit_sum(number: Number) -> Int {
-  var rest = u64(number.abs()), sum = 0
-  while rest >= 10_000 {
-    sum += four_digit_sums[Int(rest % 10_000)]
-    rest /= 10_000
-  }
+// Most numbers have at most eight digits, and take two lookups with no loop.
+inline fn digit_sum(number: Number) -> u32 {
+  size = u64(number.abs())
+  if size < 100_000_000 { return eight_digit_sum(u32(size)) }
+  upper = size / 100_000_000
+  eight_digit_sum(u32(size % 100_000_000))
+    + eight_digit_sum(u32(upper % 100_000_000))
+    + four_digit_sums[upper / 100_000_000]
+}
 
-  sum + four_digit_sums[Int(rest)]
+inline fn eight_digit_sum(digits: u32) -> u32 {
+  u32(four_digit_sums[digits / 10_000]) + four_digit_sums[digits % 10_000]
 }
