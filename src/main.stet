@@ -56,7 +56,7 @@ const bad_file_exit_code = 2
 type BadFile { message: Text }
 
 // Output is flushed this often, so that an engine that never halts still shows its answers.
-const turns_between_flushes = 1 << 24
+const turns_between_flushes = 1 << 20
 
 fn main() -> u8 {
   command = cli.read<Command>("brass-mill") catch e { return cli.report(e) }
@@ -149,10 +149,13 @@ fn run(deck: Deck, options: RunOptions) -> Ending {
 // Prints each answer and bell as it comes, until the engine stops.
 fn crank(edit machine: Engine, deck: Deck, options: RunOptions) -> Ending {
   limit = options.max_turns else mill.max_number
-
-  // Every card takes a turn or more, so a stride of one turn draws a single card.
-  stride = if options.trace { 1 } else { turns_between_flushes }
+  var flush_at = turns_between_flushes
   loop {
+    if machine.turns >= flush_at {
+      flush()
+      flush_at = machine.turns + turns_between_flushes
+    }
+
     if options.trace and machine.turns < limit and machine.operation_at < deck.operations.size {
       print_timed(
         machine,
@@ -161,12 +164,13 @@ fn crank(edit machine: Engine, deck: Deck, options: RunOptions) -> Ending {
       )
     }
 
-    match machine.run(deck, min(machine.turns + stride, limit)) {
+    // Every card takes a turn or more, so a pause after one turn comes after a single card.
+    pause_at = if options.trace { machine.turns + 1 } else { flush_at }
+    match machine.run(deck, min(pause_at, limit)) {
       :answer(number, places) => print_timed(machine, options.rpm, report.decimal(number, places))
       :bell => print_timed(machine, options.rpm, "bell")
       :finished => return :finished
-      :paused if machine.turns >= limit => return :turn_limit
-      :paused => if not options.trace { flush() }
+      :paused => if machine.turns >= limit { return :turn_limit }
     }
   }
 }
@@ -175,5 +179,9 @@ fn print_timed(machine: Engine, pace: Pace, text: Str) {
   Console.print("{report.clock(machine.turns, pace)}  {text}")
 }
 
-// If output is lost, the runtime reports that and fails the run.
-fn flush() { _ = Stdout.flush() }
+// Fails if output was lost, or an engine that never halts would crank on for nobody.
+fn flush() {
+  if Stdout.flush() is :failed(reason) and reason != :busy {
+    fail io.Error { path: "standard output", reason }
+  }
+}

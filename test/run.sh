@@ -29,3 +29,11 @@ expect_text err 'no such file or folder'
 
 expect_exit 0 "$PROGRAM" --help
 expect_text out usage
+
+# An engine that never halts stops when its answers can't be written.
+printf 'again: bell\nwind again\n' > forever.txt
+expect_exit 0 "$PROGRAM" punch forever.txt ops vars
+if [ -c /dev/full ]; then
+  expect_exit 2 sh -c 'timeout 30 "$PROGRAM" run ops vars > /dev/full'
+  expect_text err 'standard output'
+fi
