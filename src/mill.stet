@@ -29,6 +29,11 @@ pub data Worked { answer: Number, turns: Int }
 pub const powers_of_ten: List<Int> = List.filled_by(wheels + 1, places => 10.pow(places))
 
 pub inline fn work(arithmetic: Arithmetic, first: Number, second: Number) -> Worked fails Jam {
+  // The answer is exact, and the mill jams only if there's no answer that fits a column.
+  claim if succeeds { result.answer == exact_answer(arithmetic, first, second) }
+  claim succeeds
+    == (exact_answer(arithmetic, first, second) is some(n) and -max_number <= n <= max_number)
+
   match arithmetic {
     :add => add(first, second)
     :subtract => add(first, -second)
@@ -36,6 +41,23 @@ pub inline fn work(arithmetic: Arithmetic, first: Number, second: Number) -> Wor
     :divide(places) => divide(first, second, places)
     :remainder => remainder(first, second)
   }
+}
+
+// Division rounds toward zero, and a remainder has the dividend's sign.
+spec fn exact_answer(arithmetic: Arithmetic, first: Int, second: Int) -> Int? {
+  match arithmetic {
+    :add => first + second
+    :subtract => first - second
+    :multiply(places) => first * second / ten_to_the(places)
+    :divide(places) => if second == 0 { none } else { first * ten_to_the(places) / second }
+    :remainder => if second == 0 { none } else { first % second }
+  }
+}
+
+spec fn ten_to_the(power: Int) -> Int {
+  claim result >= 1
+
+  if power <= 0 { 1 } else { 10 * ten_to_the(power - 1) }
 }
 
 inline fn add(first: Number, second: Number) -> Worked fails Jam {
