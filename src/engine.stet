@@ -51,6 +51,32 @@ pub fn Engine.run(edit self, deck: Deck, limit: TurnLimit) -> Event fails Fault 
 // Carries out the next operation card. Each arm finds all of its variable cards before it moves a
 // wheel, so that chains which are out of step do no harm.
 inline fn Engine.step(edit self, deck: Deck) -> Event? fails Fault {
+  require @operation_at < deck.operations.size
+  spec drawn = deck.operations[old @operation_at]
+  spec roles = roles_wanted(drawn)
+
+  // It stops for being out of step exactly when it is, and then nothing has moved. The fault names
+  // the first variable card that's wrong.
+  claim (fails :out_of_step(_, _)) == not has_roles(deck, old @variable_at, roles)
+  claim if fails :out_of_step(role, at) {
+    identical(self, old self) and is_first_misfit(deck, old @variable_at, roles, role, at)
+  }
+
+  // Beyond its own card and any read, a branch costs a turn for every card between where the chains
+  // would have stood and where they end up.
+  claim if succeeds and drawn is :wind(condition, _) {
+    @turns
+      == old @turns
+        + branch_turns(deck, old @variable_at, condition)
+        + cards_between(old @operation_at + 1, @operation_at)
+        + cards_between(old @variable_at + roles.size, @variable_at)
+  }
+
+  // No other card winds a chain, so none gets anywhere for free.
+  claim if succeeds and drawn is not :wind(_, _) {
+    @operation_at == old @operation_at + 1 and @variable_at == old @variable_at + roles.size
+  }
+
   match deck.operations[@operation_at] {
     :work(arithmetic) => {
       first_card = @variable(deck, 0, :first)
@@ -144,4 +170,37 @@ table is_met(condition: Condition, number: Number) -> Bool {
   :zero     | _ => number == 0
   :nonzero  | _ => number != 0
   :negative | _ => number < 0
+}
+
+spec fn roles_wanted(operation: Operation) -> [Role] {
+  match operation {
+    :work(_) => [:first, :second, :result]
+    :set(_) => [:set]
+    :print(_) => [:print]
+    :wind(condition, _) => if condition == :always { [] } else { [:test] }
+    :bell | :halt => []
+  }
+}
+
+spec fn has_role(deck: Deck, at: Int, role: Role) -> Bool {
+  0 <= at < deck.variables.size and deck.variables[at].role == role
+}
+
+spec fn has_roles(deck: Deck, from: Int, roles: [Role]) -> Bool {
+  every ahead, role in roles { has_role(deck, from + ahead, role) }
+}
+
+spec fn is_first_misfit(deck: Deck, from: Int, roles: [Role], role: Role, at: Int) -> Bool {
+  0 <= at - from < roles.size
+    and roles[at - from] == role
+    and not has_role(deck, at, role)
+    and has_roles(deck, from, roles[..at - from])
+}
+
+spec fn cards_between(from: Int, to: Int) -> Int {
+  if from <= to { to - from } else { from - to }
+}
+
+spec fn branch_turns(deck: Deck, test_at: Int, condition: Condition) -> Int {
+  if condition == :always { 1 } else if deck.variables.get(test_at)?.keeps == true { 3 } else { 2 }
 }
