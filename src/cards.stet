@@ -65,10 +65,14 @@ pub fn roles_for(operation: Operation) -> List<Role> {
 }
 
 pub fn read_operations(bytes: [u8]) -> List<Operation> fails Damage {
+  claim never panics
+
   read_chain(bytes, operation_card_size, card => decode_operation(card[0], card.load_be64(1)))
 }
 
 pub fn read_variables(bytes: [u8]) -> List<Variable> fails Damage {
+  claim never panics
+
   read_chain(bytes, variable_card_size, card => decode_variable(card[0], card.load_be16(1)))
 }
 
@@ -109,6 +113,9 @@ pub fn punch_variables(chain: [Variable]) -> List<u8> {
 }
 
 fn decode_operation(code: u8, operand: u64) -> Operation fails Flaw {
+  // A card is only ever read from its own punching.
+  claim if succeeds { encode_operation(result) == (code, operand) }
+
   match code {
     '+' => without_operand(:work(:add), operand)
     '-' => without_operand(:work(:subtract), operand)
@@ -151,6 +158,8 @@ fn encode_operation(operation: Operation) -> (u8, u64) {
 }
 
 fn decode_winding(operand: u64) -> Winding {
+  claim encode_winding(result) == operand by bits
+
   Winding { operations: i32.wrap(operand >> 32), variables: i32.wrap(operand) }
 }
 
@@ -159,6 +168,8 @@ fn encode_winding(winding: Winding) -> u64 {
 }
 
 fn decode_variable(code: u8, column: u16) -> Variable fails Flaw {
+  claim if succeeds { variable_code(result) == code and result.column == column }
+
   role = Role.all.first_where(role => role.code == code.lower_ascii()) else fail :unknown_code
   keeps = code != role.code
   if keeps and not role.is_read { fail :unknown_code }
