@@ -24,3 +24,21 @@ own. README.md gives them. These are the choices that the owner is likeliest to 
 6. If the chains fall out of step, the engine stops before it does any of that operation, and names
    both cards.
 7. A damaged card is refused and named. It's never taken for some other card.
+
+## Other rules
+- Cards are numbered from 1 on each chain. A chain that has run out is named by the number that its
+  next card would have had, with "end of chain".
+- A `halt` finishes the run even if variable cards are left.
+- The first number is read before the second. So a column that's named twice gives zero the second
+  time, unless the first read keeps it.
+- A card that jams the mill, or would wind a chain too far, is charged for being drawn and for its
+  reads, which have happened. It isn't charged for the arithmetic or the winding, and writes nothing.
+- A card that's been drawn is always finished, so a run can end past `--max-turns`. With no limit,
+  the engine gives up when its turn counter fills 18 wheels.
+- Times drop any part of a second. An answer or a bell is timed at the end of its card, and a line of
+  a trace at the start.
+- Setting a column by hand takes no turns. If it's set twice, the last one counts.
+- A fault is explained on standard error. The last line, with the time, is still printed.
+- `punch` doesn't ask that the chains be in step, so a faulty deck can be made on purpose.
+- `punch` replaces its two files one after the other, and never the script. If the second can't be
+  saved, it says that only the operation chain is new.

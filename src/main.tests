@@ -128,7 +128,7 @@ test "the other faults name their card" with scenarios {
     expect run_script("set 7 | V0\ndivide | V0 keep, V1, V2").stderr
       == "brass-mill: division by zero: operation card 2 (divide) of 7 and 0\n"
     expect run_script("wind +0 -1").stderr
-      == "brass-mill: operation card 1 (wind +0 -1) would wind the variable chain past its end\n"
+      == "brass-mill: operation card 1 (wind +0 -1) would wind the variable chain past one of its ends\n"
   })
 }
 

@@ -65,7 +65,7 @@ pub fn fault_text(fault: Fault, stopped: Engine, deck: Deck) -> Text {
       "overflow: {operation} of {first} and {second} needs more than {mill.wheels} wheels"
     }
     :jam(:division_by_zero, first, _) => "division by zero: {operation} of {first} and 0"
-    :wound_off(chain) => "{operation} would wind the {chain_word(chain)} chain past its end"
+    :wound_off(chain) => "{operation} would wind the {chain_word(chain)} chain past one of its ends"
   }
 }
 
