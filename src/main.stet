@@ -13,10 +13,12 @@ import ./store { Store }
 
 // Emulates a crank-driven calculating engine that's run by two chains of punched cards.
 type Command =
-  | run(operations: cli.File, variables: cli.File, RunOptions)  // crank the engine
-  // make both chains from text
-  | list(operations: cli.File, variables: cli.File)             // print both chains as a script
+  // crank the engine
+  | run(operations: cli.File, variables: cli.File, RunOptions)
+  // make both chains from a script
   | punch(script: cli.File, operations: cli.File, variables: cli.File)
+  // print both chains as a script
+  | list(operations: cli.File, variables: cli.File)
 
 data RunOptions {
   presets: List<Preset>,  // set a column by hand before the run

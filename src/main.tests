@@ -201,3 +201,12 @@ test "days of cranking count the primes below 1,000" with scenarios {
       .starts_with("4d 13:04:22  168\n4d 13:04:36  997\n")
   })
 }
+
+test "the help says what each command does" with scenarios {
+  with_tool(() => {
+    lines = run_command("--help").stdout.lines().map(line => line.words().list().join(" "))
+    expect lines.has("run OPERATIONS VARIABLES crank the engine")
+    expect lines.has("punch SCRIPT OPERATIONS VARIABLES make both chains from a script")
+    expect lines.has("list OPERATIONS VARIABLES print both chains as a script")
+  })
+}
