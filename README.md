@@ -1,8 +1,8 @@
 # Brass Mill
 An emulator for an imaginary calculating engine that's turned by a crank. One chain of punched cards
 chooses the operations, and another names the columns that they work on. It prints the engine's
-answers and bells, and how long the cranking would take. A century of cranking takes about half a
-second.
+answers and bells, and how long the cranking would take. A century of counting primes takes about
+a second.
 
     stet release -o out/brass-mill
     out/brass-mill punch decks/squares.txt squares.ops squares.vars
