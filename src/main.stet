@@ -7,6 +7,7 @@ import ./engine { Chain, Engine, Fault, TurnLimit }
 import ./listing
 import ./mill { Number }
 import ./notation
+import ./printer { Entry, Printer }
 import ./report { Pace }
 import ./script { Mistake }
 import ./store { Store }
@@ -151,7 +152,7 @@ fn run(deck: Deck, options: RunOptions) -> Ending {
 // Prints each answer and bell as it comes, until the engine stops.
 fn crank(edit machine: Engine, deck: Deck, options: RunOptions) -> Ending {
   limit = options.max_turns else mill.max_number
-  var flush_at = turns_between_flushes
+  var printer = Printer(options.rpm), flush_at = turns_between_flushes
   loop {
     if machine.turns >= flush_at {
       flush()
@@ -159,26 +160,24 @@ fn crank(edit machine: Engine, deck: Deck, options: RunOptions) -> Ending {
     }
 
     if options.trace and machine.turns < limit and machine.operation_at < deck.operations.size {
-      print_timed(
-        machine,
-        options.rpm,
-        listing.line(deck, machine.operation_at, machine.variable_at),
-      )
+      line = listing.line(deck, machine.operation_at, machine.variable_at)
+      Console.print("{report.clock(machine.turns, options.rpm)}  {line}")
     }
 
     // Every card takes a turn or more, so a pause after one turn comes after a single card.
     pause_at = if options.trace { machine.turns + 1 } else { flush_at }
     match machine.run(deck, min(pause_at, limit)) {
-      :answer(number, places) => print_timed(machine, options.rpm, report.decimal(number, places))
-      :bell => print_timed(machine, options.rpm, "bell")
+      :answer(number, places) =>
+        print(edit printer, 0, [Entry { turns: machine.turns, number, places }])
+      :bell => print(edit printer, 0, [Entry { turns: machine.turns }])
       :finished => return :finished
       :paused => if machine.turns >= limit { return :turn_limit }
     }
   }
 }
 
-fn print_timed(machine: Engine, pace: Pace, text: Str) {
-  Console.print("{report.clock(machine.turns, pace)}  {text}")
+fn print(edit printer: Printer, start: Int, entries: [Entry]) {
+  Stdout.write(printer.lines(start, entries))
 }
 
 // Fails if output was lost, or an engine that never halts would crank on for nobody.

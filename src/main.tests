@@ -202,6 +202,15 @@ test "days of cranking count the primes below 1,000" with scenarios {
   })
 }
 
+const roots: [u8] = embed "../decks/roots.txt"
+
+test "a table of square roots has 9 places" with scenarios {
+  with_tool(() => {
+    expect run_script(roots, "--set V0=3").stdout
+      .starts_with("0d 00:03:58  1.000000000\n0d 00:39:06  1.414213562\n0d 01:27:22  1.732050807\n")
+  })
+}
+
 test "the help says what each command does" with scenarios {
   with_tool(() => {
     lines = run_command("--help").stdout.lines().map(line => line.words().list().join(" "))

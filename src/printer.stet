@@ -1,0 +1,123 @@
+// Sets answers and bells as lines of output. A table can have millions of rows, so this writes
+// eight digits at a time into one buffer. report.clock and report.decimal say what the lines have
+// to be.
+import ./mill { Number, Places }
+import ./report { Pace }
+
+// An answer, or a bell if it has no places. The turns are counted from the start of its batch.
+pub data Entry { turns: Int, number: Number = 0, places: Places? = none }
+
+pub type Printer { pace: Pace, buffer: List<u8> = [] }
+
+// The longest line has 49 bytes, and a store may write up to 7 past the digits that it's for.
+const line_room = 56
+
+pub fn Printer.new(pace: Pace) -> Printer { Printer { pace } }
+
+// Returns a line for each entry of a batch that began after `start` turns.
+pub fn Printer.lines(edit self, start: Int, entries: [Entry]) -> edit [u8] {
+  @buffer.grow_to(entries.size * line_room, 0)
+  size = put_lines(edit @buffer, @pace, start, entries)
+  @buffer[..size]
+}
+
+// This and the functions below return where their bytes end.
+fn put_lines(edit out: [u8], pace: Pace, start: Int, entries: [Entry]) -> Size {
+  var size: Size = 0
+  for entry in entries {
+    edit line = out[size..size + line_room]
+    var at = put_clock(edit line, u64(start + entry.turns), u64(pace))
+    if entry.places is some(places) {
+      at = put_decimal(edit line, at, entry.number, places)
+    } else {
+      line[at..at + 4].copy_from("bell")
+      at += 4
+    }
+
+    line[at] = '\n'
+    size += at + 1
+  }
+
+  size
+}
+
+const seconds_in_day = 24 * 60 * 60
+const blank_clock = "00:00:00".bytes.load_le64(0)
+
+// Writes the time, and the two spaces after it.
+inline fn put_clock(edit line: [u8], turns: u64, pace: u64) -> Size {
+  (days, seconds) = days_and_seconds(turns, pace)
+  at = put_whole(edit line, 0, days)
+
+  // Hours, minutes and seconds sit three bytes apart, and are split into digits together.
+  minutes = seconds / 60
+  fields = u64(minutes / 60) | (u64(minutes % 60) << 24) | (u64(seconds % 60) << 48)
+  tens = ((fields * 103) >> 10) & 0x000f_0000_0f00_000f
+  line.store_le16(at, 0x2064)  // "d "
+  line.store_le64(at + 2, blank_clock | tens | ((fields - tens * 10) << 8))
+  line.store_le16(at + 10, 0x2020)
+  at + 12
+}
+
+inline fn days_and_seconds(turns: u64, pace: u64) -> (u64, u32) {
+  if turns <= u64.max_value() / 60 {
+    seconds = turns * 60 / pace
+    return (seconds / seconds_in_day, u32(seconds % seconds_in_day))
+  }
+
+  wide = i128(turns) * 60 / pace
+  (u64(wide / seconds_in_day), u32(wide % seconds_in_day))
+}
+
+inline fn put_decimal(edit line: [u8], start: Size, number: Number, places: Places) -> Size {
+  line[start] = '-'
+  at = start + Int(number < 0)
+  size = u64(number.abs())
+  if places == 0 { return put_whole(edit line, at, size) }
+
+  // A 1 in front of the fraction keeps its zeros, and the point then takes its place.
+  unit = u64(mill.powers_of_ten[places])
+  whole = size / unit
+  point = put_whole(edit line, at, whole)
+  end = put_whole(edit line, point, size - whole * unit + unit)
+  line[point] = '.'
+  end
+}
+
+const eight_places = 100_000_000
+const eight_zeros = "00000000".bytes.load_le64(0)
+
+inline fn put_whole(edit line: [u8], start: Size, number: u64) -> Size {
+  if number < eight_places { return put_leading(edit line, start, number) }
+  upper = number / eight_places
+  at = if upper < eight_places {
+    put_leading(edit line, start, upper)
+  } else {
+    middle = put_leading(edit line, start, upper / eight_places)
+    put_eight(edit line, middle, upper % eight_places)
+  }
+
+  put_eight(edit line, at, number % eight_places)
+}
+
+// Leaves out the zeros in front, but never the last digit.
+inline fn put_leading(edit line: [u8], at: Size, number: u64) -> Size {
+  digits = eight_digits(number)
+  zeros = (digits | (1 << 56)).trailing_zeros() / 8
+  line.store_le64(at, (digits | eight_zeros) >> (8 * zeros))
+  at + 8 - zeros
+}
+
+inline fn put_eight(edit line: [u8], at: Size, number: u64) -> Size {
+  line.store_le64(at, eight_digits(number) | eight_zeros)
+  at + 8
+}
+
+// Each has a digit in each byte, with the first in the lowest.
+const four_digits: List<u32> = List.filled_by(10_000, n => {
+  u32((n / 1000) | ((n / 100 % 10) << 8) | ((n / 10 % 10) << 16) | ((n % 10) << 24))
+})
+
+inline fn eight_digits(number: u64) -> u64 {
+  u64(four_digits[number / 10_000]) | (u64(four_digits[number % 10_000]) << 32)
+}
