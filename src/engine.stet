@@ -3,9 +3,9 @@ import ./cards { Column, Condition, Deck, Operation, Role, Variable, Winding }
 import ./mill { Jam, Number, Places }
 import ./store { Store }
 
-const draw_turns = 1
-const print_turns = 5
-const bell_turns = 1
+pub const draw_turns = 1
+pub const print_turns = 5
+pub const bell_turns = 1
 
 // The turn counter is a column like any other, so the crank has to stop when it's full.
 pub type TurnLimit = Int where 0 <= it <= mill.max_number
@@ -35,6 +35,11 @@ pub type Fault =
 
 // The columns have been set by hand, which takes no turns.
 pub fn Engine.new(store: Store) -> Engine { Engine { store } }
+
+// An engine that's partway through a run.
+pub fn Engine.resume(store: Store, operation_at: Size, variable_at: Size, turns: Int) -> Engine {
+  Engine { store, operation_at, variable_at, turns }
+}
 
 // Cranks until something happens. No card is drawn once the turns have reached the limit, but one
 // that has been drawn is finished.

@@ -1,13 +1,14 @@
-// The command line. This is the only module that reads or writes anything.
+// The command line. This is the only module that reads or writes files.
 import cli
 import io
 import system
 import ./cards { Column, Damage, Deck }
 import ./engine { Chain, Engine, Fault, TurnLimit }
+import ./express
 import ./listing
 import ./mill { Number }
 import ./notation
-import ./printer { Entry, Printer }
+import ./printer { Entry, Printer, flush }
 import ./report { Pace }
 import ./script { Mistake }
 import ./store { Store }
@@ -60,6 +61,10 @@ type BadFile { message: Text }
 
 // Output is flushed this often, so that an engine that never halts still shows its answers.
 const turns_between_flushes = 1 << 20
+
+// If a run goes on after the express has left off, the engine cranks for this many turns before the
+// express is tried again. Each rest is longer, so a deck that it doesn't suit loses little.
+const first_express_rest = 1 << 20
 
 fn main() -> u8 {
   command = cli.read<Command>("brass-mill") catch e { return cli.report(e) }
@@ -153,7 +158,14 @@ fn run(deck: Deck, options: RunOptions) -> Ending {
 fn crank(edit machine: Engine, deck: Deck, options: RunOptions) -> Ending {
   limit = options.max_turns else mill.max_number
   var printer = Printer(options.rpm), flush_at = turns_between_flushes
+  var express_at = 0, rest = first_express_rest
   loop {
+    if not options.trace and machine.turns >= express_at {
+      express.run(edit machine, deck, limit, options.rpm)
+      express_at = machine.turns + rest
+      rest *= 4
+    }
+
     if machine.turns >= flush_at {
       flush()
       flush_at = machine.turns + turns_between_flushes
@@ -167,22 +179,10 @@ fn crank(edit machine: Engine, deck: Deck, options: RunOptions) -> Ending {
     // Every card takes a turn or more, so a pause after one turn comes after a single card.
     pause_at = if options.trace { machine.turns + 1 } else { flush_at }
     match machine.run(deck, min(pause_at, limit)) {
-      :answer(number, places) =>
-        print(edit printer, 0, [Entry { turns: machine.turns, number, places }])
-      :bell => print(edit printer, 0, [Entry { turns: machine.turns }])
+      :answer(number, places) => printer.print(0, [Entry { turns: machine.turns, number, places }])
+      :bell => printer.print(0, [Entry { turns: machine.turns }])
       :finished => return :finished
       :paused => if machine.turns >= limit { return :turn_limit }
     }
-  }
-}
-
-fn print(edit printer: Printer, start: Int, entries: [Entry]) {
-  Stdout.write(printer.lines(start, entries))
-}
-
-// Fails if output was lost, or an engine that never halts would crank on for nobody.
-fn flush() {
-  if Stdout.flush() is :failed(reason) and reason != :busy {
-    fail io.Error { path: "standard output", reason }
   }
 }

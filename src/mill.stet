@@ -6,6 +6,8 @@
 // gives 1 to the next, so it lowers the sum of the digits by exactly 9, and the digit sums before
 // and after tell how many there were.
 
+import arrays
+
 pub const wheels = 18
 pub const max_number = 999_999_999_999_999_999
 
@@ -123,19 +125,25 @@ inline fn division_turns(
   subtractions + borrows
 }
 
-const four_digit_sums: List<u8> =
-  List.filled_by(10_000, n => u8(n / 1000 + n / 100 % 10 + n / 10 % 10 + n % 10))
+// The sum of a number's digits, which come in five groups at most.
+pub type DigitSum = u32 where it <= 5 * 4 * 9
+
+type FourDigitSum = u8 where it <= 4 * 9
+
+const four_digit_sums: [FourDigitSum; 10_000] =
+  arrays.filled_by(n => u8(n / 1000 + n / 100 % 10 + n / 10 % 10 + n % 10))
 
 // Most numbers have at most eight digits, and take two lookups with no loop.
-inline fn digit_sum(number: Number) -> u32 {
+pub inline fn digit_sum(number: Number) -> DigitSum {
   size = u64(number.abs())
   if size < 100_000_000 { return eight_digit_sum(u32(size)) }
   upper = size / 100_000_000
-  eight_digit_sum(u32(size % 100_000_000))
-    + eight_digit_sum(u32(upper % 100_000_000))
-    + four_digit_sums[upper / 100_000_000]
+  lower_sum = eight_digit_sum(u32(size % 100_000_000))
+  if upper < 10_000 { return lower_sum + four_digit_sums[upper] }
+  if upper < 100_000_000 { return lower_sum + eight_digit_sum(u32(upper)) }
+  lower_sum + eight_digit_sum(u32(upper % 100_000_000)) + four_digit_sums[upper / 100_000_000]
 }
 
-inline fn eight_digit_sum(digits: u32) -> u32 {
-  u32(four_digit_sums[digits / 10_000]) + four_digit_sums[digits % 10_000]
+inline fn eight_digit_sum(digits: u32) -> DigitSum {
+  four_digit_sums[digits / 10_000] + four_digit_sums[digits % 10_000]
 }

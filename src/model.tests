@@ -171,7 +171,7 @@ fn by_engine(deck: Deck, start: [Int], limit: Int, stride: Int) -> Outcome {
 
 // A deck of random cards would stop at once. This one is in step, and most of its branches land in
 // step, though a few slip by a card or two.
-fn likely_deck(edit rng: random.Rng) -> Deck {
+pub fn likely_deck(edit rng: random.Rng) -> Deck {
   var operations = List.filled_by(1 + rng.below(12), _ => any_operation(edit rng))
   var variables = List<Variable>(), starts: List<Int> = [0]
   for operation in operations {

@@ -1,6 +1,7 @@
 // Sets answers and bells as lines of output. A table can have millions of rows, so this writes
 // eight digits at a time into one buffer. report.clock and report.decimal say what the lines have
 // to be.
+import io
 import ./mill { Number, Places }
 import ./report { Pace }
 
@@ -14,8 +15,19 @@ const line_room = 56
 
 pub fn Printer.new(pace: Pace) -> Printer { Printer { pace } }
 
-// Returns a line for each entry of a batch that began after `start` turns.
-pub fn Printer.lines(edit self, start: Int, entries: [Entry]) -> edit [u8] {
+// Prints a line for each entry of a batch that began after `start` turns.
+pub fn Printer.print(edit self, start: Int, entries: [Entry]) {
+  Stdout.write(@lines(start, entries))
+}
+
+// Fails if output was lost, or an engine that never halts would crank on for nobody.
+pub fn flush() {
+  if Stdout.flush() is :failed(reason) and reason != :busy {
+    fail io.Error { path: "standard output", reason }
+  }
+}
+
+fn Printer.lines(edit self, start: Int, entries: [Entry]) -> edit [u8] {
   @buffer.grow_to(entries.size * line_room, 0)
   size = put_lines(edit @buffer, @pace, start, entries)
   @buffer[..size]

@@ -2,10 +2,10 @@
 import ./cards { Column, column_count }
 import ./mill { Number }
 
-const read_turns = 1
-const restore_turns = 1
-const write_turns = 1
-const clear_turns = 1
+pub const read_turns = 1
+pub const restore_turns = 1
+pub const write_turns = 1
+pub const clear_turns = 1
 
 pub type Store { pub readonly columns: [Number; column_count] }
 

@@ -1,0 +1,158 @@
+// Follows a plan for a stretch of many cards. A stretch is all or nothing: if the mill jams in it,
+// it's thrown away, and the engine goes over those cards again to say what happened.
+import hint
+import ./cards { Column, column_count }
+import ./engine { Engine }
+import ./meter { Meter }
+import ./mill { Number, Places }
+import ./plan { Plan, Slot, slot_count }
+import ./printer { Entry }
+import ./store { Store }
+
+// Where a run stands between stretches. `at` is the first step of a block.
+pub type State { slots: [Number; slot_count], at: Size = 0 }
+
+pub data Stretch { end: State, turns: Int, entries: List<Entry> }
+
+// A line of output counts as this many more cards, which bounds the lines in a stretch.
+const line_cards = 48
+
+// The start of a plan that was made from where the engine stands.
+pub fn State.new(machine: Engine) -> State {
+  var state = State { slots: [0; slot_count] }
+  state.slots[..column_count].copy_from(machine.store.columns)
+  state
+}
+
+pub fn State.engine(self, plan: Plan, turns: Int) -> Engine {
+  block = plan.block_from(@at)
+  var store = Store()
+  for column in 0..column_count {
+    if not block.emptied.has(Column(column)) { _ = store.write(Column(column), @slots[column]) }
+  }
+
+  Engine.resume(store, block.position.operations, block.position.variables, turns)
+}
+
+pub fn State.has_left(self, plan: Plan) -> Bool { plan.steps[@at] is :leave }
+
+// Goes on for about `cards` cards, or until the plan leaves off. Returns none if the mill jams.
+pub fn State.stretch(take self, plan: Plan, cards: Int) -> Stretch? {
+  hint.no_inline()
+  var meter = Meter(@slots), entries = List<Entry>()
+  @at = try @follow(plan, cards, edit meter, edit entries)
+  Stretch { end: self, turns: meter.turns(), entries }
+}
+
+// Returns the step that it got to.
+inline fn State.follow(
+  edit self,
+  plan: Plan,
+  cards: Int,
+  edit meter: Meter,
+  edit entries: List<Entry>,
+) -> Size? {
+  steps = plan.steps[..]
+  var at = @at, cards_left = cards
+  loop {
+    step = steps[at]
+    at += 1
+    jump = match step {
+      :add(slots) => {
+        (first, second) = (@slots[slots.first], @slots[slots.second])
+        answer = try Number.of(first + second)
+        @write(slots.result, slots.was, answer, edit meter)
+        meter.add(slots, first, second, answer)
+        continue
+      }
+      :subtract(slots) => {
+        (first, second) = (@slots[slots.first], @slots[slots.second])
+        answer = try Number.of(first - second)
+        @write(slots.result, slots.was, answer, edit meter)
+        meter.add(slots, first, -second, answer)
+        continue
+      }
+      :multiply(slots, places) => {
+        (answer, dropped) = try product(@slots[slots.first], @slots[slots.second], places)
+        @write(slots.result, slots.was, answer, edit meter)
+        meter.multiply(slots, answer, dropped)
+        continue
+      }
+      :divide(slots, places) => {
+        unit = mill.powers_of_ten[places]
+        (answer, left_over) = try scale(@slots[slots.first], unit, @slots[slots.second])
+        @write(slots.result, slots.was, answer, edit meter)
+        meter.divide(slots, answer, left_over)
+        continue
+      }
+      :remainder(slots) => {
+        (first, second) = (@slots[slots.first], @slots[slots.second])
+        if second == 0 { return none }
+        answer = first % second
+        @write(slots.result, slots.was, answer, edit meter)
+        meter.remainder(slots, first / second, answer)
+        continue
+      }
+      :move(slots) => {
+        @write(slots.result, slots.was, @slots[slots.first], edit meter)
+        meter.move(slots)
+        continue
+      }
+      :set(column, was, number) => {
+        @write(column, was, number, edit meter)
+        meter.set(column, number)
+        continue
+      }
+      :empty(column) => {
+        @slots[column] = 0
+        meter.set(column, 0)
+        continue
+      }
+      :print(slot, places, turns) => {
+        entries.push(Entry { turns: meter.turns() + turns, number: @slots[slot], places })
+        cards_left -= line_cards
+        continue
+      }
+      :bell(turns) => {
+        entries.push(Entry { turns: meter.turns() + turns })
+        cards_left -= line_cards
+        continue
+      }
+      :jump(jump) => jump
+      :jump_if_zero(slot, jump) => if @slots[slot] == 0 { jump } else { continue }
+      :jump_if_nonzero(slot, jump) => if @slots[slot] != 0 { jump } else { continue }
+      :jump_if_negative(slot, jump) => if @slots[slot] < 0 { jump } else { continue }
+      :leave => return at - 1
+    }
+
+    at = jump.to
+    meter.charge(jump.turns)
+    cards_left -= jump.cards
+    if cards_left <= 0 { return at }
+  }
+}
+
+inline fn State.write(edit self, column: Column, was: Slot, number: Number, edit meter: Meter) {
+  meter.clear(@slots[was])
+  @slots[column] = number
+}
+
+// Returns the product, and the digits that were dropped from it.
+inline fn product(first: Number, second: Number, places: Places) -> (Number, Number)? {
+  if places == 0 { return (try Number.of(try first.checked_mul(second)), 0) }
+  scale(first, second, mill.powers_of_ten[places])
+}
+
+// Returns `number * up / down` and the size of what's left over, or none if there's no such Number.
+inline fn scale(number: Int, up: Int, down: Int) -> (Number, Number)? {
+  if number >= 0 and up >= 0 and down >= 0 { return scale_sizes(u64(number), u64(up), u64(down)) }
+  (size, left_over) = try scale_sizes(u64(number.abs()), u64(up.abs()), u64(down.abs()))
+  (if (number ^ up ^ down) < 0 { -size } else { size }, left_over)
+}
+
+inline fn scale_sizes(number: u64, up: u64, down: u64) -> (Number, Number)? {
+  (high, low) = (number.mul_high(up), number *% up)
+  if high >= down { return none }
+  (quotient, left_over) = high.div_wide(low, down)
+  (try Number.of(quotient), Number(left_over))
+}
