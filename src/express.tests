@@ -116,3 +116,88 @@ test "a run of cards can be longer than a block" {
   expect compare(deck, [0, 7], max_number) == 0
   expect compare(deck, [0, 7], max_number, Tuning { room: 300 }) > 0
 }
+
+// Most of these loops can run in lanes. V0 and V1 are counters, V2 to V4 stay as they are, and V5
+// to V8 are written before they're read.
+fn likely_loop(edit rng: random.Rng) -> Text {
+  var lines: List<Text> = [], readable: List<Int> = [0, 1, 2, 3, 4]
+  for _ in 0..rng.below(8) {
+    (first, second) = (any_read(edit rng, readable), any_read(edit rng, readable))
+    if rng.below(8) == 0 {
+      lines.push("{pick(edit rng, branches)} out | {first}")
+      continue
+    }
+
+    result = if rng.below(30) == 0 { rng.below(5) } else { 5 + rng.below(4) }
+    readable.push(result)
+    lines.push(
+      if rng.below(6) == 0 {
+        "set {any_number(edit rng, 8)} | V{result}"
+      } else {
+        "{pick(edit rng, arithmetic)} | {first}, {second}, V{result}"
+      }
+    )
+  }
+
+  lines.insert(rng.below(lines.size + 1), "add | V0, V2 keep, V0")
+  lines.insert(rng.below(lines.size + 1), pick(edit rng, strides))
+  "top:\n{lines.join("\n")}\n{pick(edit rng, loop_ends)}\nout: print | V5"
+}
+
+const arithmetic: List<Text> = ["add", "subtract", "multiply", "divide", "remainder"]
+const branches: List<Text> = ["wind-if-zero", "wind-if-nonzero", "wind-if-negative"]
+
+const strides: List<Text> = [
+  "add | V3 keep, V1, V1",
+  "subtract | V1 keep, V3 keep, V1",
+  "subtract | V3 keep, V1, V1",
+  "set 7 | V9\nadd | V1, V9, V10\nadd | V9, V10, V1",
+]
+
+const loop_ends: List<Text> = [
+  "wind-if-nonzero top | V0 keep",
+  "wind-if-negative top | V0 keep",
+  "divide | V2 keep, V0 keep, V11\nwind-if-zero top | V11 keep",
+  "wind-if-zero out | V0 keep\nwind top",
+]
+
+fn pick(edit rng: random.Rng, choices: [Text]) -> Text { choices[rng.below(choices.size)] }
+
+fn any_read(edit rng: random.Rng, readable: [Int]) -> Text {
+  column = readable[rng.below(readable.size)]
+  if column < 5 or rng.below(3) > 0 { "V{column} keep" } else { "V{column}" }
+}
+
+// Returns whether the plan has a loop for lanes.
+fn compare_likely_loop(seed: u64) -> Bool {
+  var rng = random.new(seed)
+  deck = script.parse(likely_loop(edit rng))
+  columns: List<Number> = [
+    -1 - rng.below(300),
+    any_number(edit rng, 7),
+    1,
+    any_number(edit rng, 5),
+    any_number(edit rng, 7),
+  ]
+
+  _ = compare(deck, columns, 300_000, Tuning { stretch_cards: 1 + rng.below(900) })
+  not Plan(deck, Position { operations: 0, variables: 0 }, 1000).loops.is_empty()
+}
+
+test "loops in lanes agree with the engine" (seed: u64) { _ = compare_likely_loop(seed) }
+
+test "most of those loops do run in lanes" {
+  expect List.filled_by(300, seed => compare_likely_loop(u64(seed))).count(found => found) > 150
+}
+
+test "a loop's numbers can outgrow the lanes, or shrink into them" {
+  deck = script.parse("""
+    top: add | V0, V1 keep, V0
+    {arithmetic[each(0..5)]} | V0 keep, V2 keep, V5
+    subtract | V3, V4 keep, V3
+    wind-if-nonzero top | V3 keep
+    """)
+  (start, stride) =
+    each((9_999_700, 1), (-9_999_700, -1), (10_000_100, -1), (3_333_100, 1), (1, 77_777))
+  expect compare(deck, [start, stride, 3, 500, 1], max_number, Tuning { stretch_cards: 300 }) == 0
+}

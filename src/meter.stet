@@ -25,6 +25,10 @@ pub inline fn Meter.clear(edit self, number: Number) {
   if number != 0 { @charge(clear_turns) }
 }
 
+pub inline fn Meter.refund_clear(edit self, number: Number) {
+  if number != 0 { @charge(-clear_turns) }
+}
+
 // Notes a number that didn't come from the mill.
 pub inline fn Meter.set(edit self, slot: Slot, number: Number) { @sums[slot] = digit_sum(number) }
 

@@ -9,6 +9,7 @@
 // A plan has no step for a halt or for a fault of the chains. It leaves those to the engine.
 import ./cards { Column, Condition, Deck, Operation, Variable, Winding, column_count }
 import ./engine { bell_turns, draw_turns, print_turns }
+import ./loops { Loop }
 import ./mill { Arithmetic, Number, Places }
 import ./store { read_turns, restore_turns, write_turns }
 
@@ -38,7 +39,9 @@ pub type Step =
   | jump_if_zero(Slot, Jump)
   | jump_if_nonzero(Slot, Jump)
   | jump_if_negative(Slot, Jump)
-  | leave  // The engine takes over, from the start of this step's block.
+  | enter_loop   // Starts a block that's one of the plan's loops, and skips the next step.
+  | repeat(u32)  // Where that loop jumps back to.
+  | leave        // The engine takes over, from the start of this step's block.
 
 pub data Position { operations: Size, variables: Size }
 
@@ -46,7 +49,7 @@ pub data Position { operations: Size, variables: Size }
 // their slots hold.
 pub data Block { position: Position, emptied: ColumnSet, is_exit: Bool, start: Size = 0 }
 
-pub data Plan { steps: List<Step>, blocks: List<Block> }
+pub data Plan { steps: List<Step>, blocks: List<Block>, loops: List<Loop> }
 
 // The same cards are translated for this many sets of emptied columns, and then once for none.
 const max_versions = 4
@@ -64,32 +67,33 @@ pub fn Plan.new(deck: Deck, position: Position, room: Size) -> Plan {
       draft.steps.push(:leave)
     } else {
       draft.translate(deck, next)
+      draft.mark_loop(next)
     }
 
     next += 1
   }
 
-  for edit step in draft.steps {
-    match edit step {
-      :jump(jump)
-        | :jump_if_zero(_, jump)
-        | :jump_if_nonzero(_, jump)
-        | :jump_if_negative(_, jump) => jump.to = u32(draft.blocks[jump.to].start)
-      else => {}
-    }
-  }
-
-  Plan { steps: take draft.steps, blocks: take draft.blocks }
+  draft.link()
+  Plan { steps: take draft.steps, blocks: take draft.blocks, loops: take draft.loops }
 }
 
-pub fn Plan.block_from(self, start: Size) -> read Block {
-  @blocks[@blocks.partition_point(block => block.start < start)]
+pub fn Plan.block_of(self, step: Size) -> read Block {
+  @blocks[@blocks.partition_point(block => block.start <= step) - 1]
+}
+
+pub fn Step.way_out(self) -> edit Jump? {
+  match edit self {
+    :jump(jump) => jump
+    :jump_if_zero(_, jump) | :jump_if_nonzero(_, jump) | :jump_if_negative(_, jump) => jump
+    else => none
+  }
 }
 
 // While a plan is being made, a jump holds the number of its block.
 type Draft {
   steps: List<Step> = [],
   blocks: List<Block> = [],
+  loops: List<Loop> = [],
   versions: Map<Position, List<Size>> = Map(),
 }
 
@@ -110,6 +114,26 @@ fn Draft.translate(edit self, deck: Deck, block: Size) {
       @steps.push(:jump(jump))
       return
     }
+  }
+}
+
+// The block is the last one that was translated.
+fn Draft.mark_loop(edit self, block: Size) {
+  start = @blocks[block].start
+  found = loops.find(@steps[start..], block) else return
+  @steps.insert(start, :enter_loop)
+  @steps.insert(start + 1, :repeat(u32(@loops.size)))
+  @loops.push(found)
+}
+
+// Points each jump at a step.
+fn Draft.link(edit self) {
+  for at in 0..@steps.size {
+    block = @steps[at].way_out()?.to else continue
+    start = @blocks[block].start
+    end = @blocks.get(block + 1)?.start else @steps.size
+    repeats = start <= at < end and @steps[start] is :enter_loop
+    if edit @steps[at].way_out() is some(jump) { jump.to = u32(start + Int(repeats)) }
   }
 }
 

@@ -3,19 +3,26 @@
 import hint
 import ./cards { Column, column_count }
 import ./engine { Engine }
+import ./lanes { Lanes }
 import ./meter { Meter }
 import ./mill { Number, Places }
 import ./plan { Plan, Slot, slot_count }
 import ./printer { Entry }
 import ./store { Store }
 
-// Where a run stands between stretches. `at` is the first step of a block.
+// Where a run stands between stretches. `at` is a step that a jump leads to.
 pub type State { slots: [Number; slot_count], at: Size = 0 }
 
 pub data Stretch { end: State, turns: Int, entries: List<Entry> }
 
 // A line of output counts as this many more cards, which bounds the lines in a stretch.
 const line_cards = 48
+
+// In lanes, this many cards count as one, so that all stretches take about as long.
+const lane_cards = 8
+
+// Many loops end within a few passes, and a batch of lanes would be wasted on those.
+const passes_before_lanes = 4
 
 // The start of a plan that was made from where the engine stands.
 pub fn State.new(machine: Engine) -> State {
@@ -25,7 +32,7 @@ pub fn State.new(machine: Engine) -> State {
 }
 
 pub fn State.engine(self, plan: Plan, turns: Int) -> Engine {
-  block = plan.block_from(@at)
+  block = plan.block_of(@at)
   var store = Store()
   for column in 0..column_count {
     if not block.emptied.has(Column(column)) { _ = store.write(Column(column), @slots[column]) }
@@ -54,6 +61,7 @@ inline fn State.follow(
 ) -> Size? {
   steps = plan.steps[..]
   var at = @at, cards_left = cards
+  var side_by_side = Lanes(plan.loops), wait = passes_before_lanes
   loop {
     step = steps[at]
     at += 1
@@ -116,6 +124,19 @@ inline fn State.follow(
       :bell(turns) => {
         entries.push(Entry { turns: meter.turns() + turns })
         cards_left -= line_cards
+        continue
+      }
+      :enter_loop => {
+        wait = passes_before_lanes
+        at += 1
+        continue
+      }
+      :repeat(index) => {
+        wait -= 1
+        if wait != 0 { continue }
+        found = plan.loops[index]
+        weight = Int(found.back.cards).ceil_div(lane_cards)
+        cards_left -= weight * side_by_side.run(found, edit @slots, cards_left / weight, edit meter)
         continue
       }
       :jump(jump) => jump

@@ -1,0 +1,280 @@
+// Runs many passes of a loop side by side, one in each lane of the processor's vectors.
+//
+// A lane is an F32, since vectors can't divide integers. It's only given whole numbers of up to
+// seven digits. Those are below 2^24, so an F32 holds each exactly, and a quotient that falls short
+// of a whole number is never rounded up to it.
+import arrays
+import cpu/simd512
+import ./loops { Loop, Rows }
+import ./meter { Meter }
+import ./mill { Number }
+import ./plan { slot_count }
+import ./store { clear_turns }
+
+// The passes in a batch.
+const width = 128
+
+const max_size = 9_999_999
+type Small = Int where -max_size <= it <= max_size
+
+type Floats = [F32; width]
+const lane_indexes: Floats = arrays.filled_by(k => F32(k))
+
+// One of a loop's rows, for the batch in hand. A lane whose pass comes after the loop has stopped
+// may hold anything.
+data Batch {
+  numbers: Floats = [0.0; width],
+  digit_sums: Floats = [0.0; width],
+  carries: Floats = [0.0; width],  // The `carries_up_to` each number.
+  bounds: Bounds = Bounds { low: 0, high: 0 },
+  _padding: [Int; 6] = [0; 6],  // Fills a cache line, so that no vector straddles two.
+}
+
+data Bounds { low: Small, high: Small }
+
+// Room for the rows of any loop in a plan.
+pub type Lanes { rows: List<Batch> }
+
+pub fn Lanes.new(all: [Loop]) -> Lanes {
+  Lanes { rows: List.filled(all.map(found => found.row_count).max() else 0, Batch {}) }
+}
+
+// Makes whole passes until it has made `wanted` or more, or the next would leave the loop or jam,
+// or a number might be too large for a lane. Returns how many it made.
+pub simd fn Lanes.run(
+  edit self,
+  found: Loop,
+  edit slots: [Number; slot_count],
+  wanted: Int,
+  edit meter: Meter,
+) -> Int {
+  simd512.enable()
+  edit rows = @rows[..]
+  for (row, constant) in found.constants {
+    number = match constant {
+      :slot(slot) => slots[slot]
+      :number(number) => number
+    }
+
+    rows[row].fill(Small.of(number) else return 0)
+    rows[row].fill_digit_sums()
+  }
+
+  var passes = 0
+  while passes < wanted {
+    made = run_batch(edit rows, found, slots) else break
+    if made == 0 { break }
+    passes += made
+    meter.charge(made * found.back.turns + mill_turns(edit rows, found, made))
+
+    // Each pass was charged for clearing its own leftovers, in place of those of the one before.
+    for column in found.leftovers { meter.clear(slots[column]) }
+    for (column, row) in found.results { slots[column] = whole(rows[row].numbers[made - 1]) }
+    for column in found.leftovers { meter.refund_clear(slots[column]) }
+    if made < width { break }
+  }
+
+  for (column, _) in found.results { meter.set(column, slots[column]) }
+  passes
+}
+
+// Returns the passes that come before the loop stops, or none if a number might be too large.
+inline fn run_batch(edit rows: [Batch], found: Loop, slots: [Number; slot_count]) -> Int? {
+  for counter in found.counters {
+    start = try Small.of(slots[counter.slot])
+    stride = rows[counter.stride].bounds.low * if counter.is_falling { -1 } else { 1 }
+    last = start + (width - 1) * stride
+    edit row = rows[counter.row]
+    row.bounds = try Bounds.of(min(start, last), max(start, last))
+    for k in 0..width {
+      row.numbers[k] = lane_indexes[k].mul_add(F32(stride), F32(start))
+    }
+  }
+
+  var made = width
+  for step in found.steps {
+    match step {
+      :add(at) => {
+        (a, b) = (rows[at.first].bounds, rows[at.second].bounds)
+        work(edit rows, at, try Bounds.of(a.low + b.low, a.high + b.high), (x, y) => x + y)
+      }
+      :subtract(at) => {
+        (a, b) = (rows[at.first].bounds, rows[at.second].bounds)
+        work(edit rows, at, try Bounds.of(a.low - b.high, a.high - b.low), (x, y) => x - y)
+      }
+      :multiply(at) => {
+        (a, b) = (rows[at.first].bounds, rows[at.second].bounds)
+        work(edit rows, at, Bounds.signed(a, b, try Small.of(a.size() * b.size())), (x, y) => x * y)
+      }
+      :divide(at, left_over) => divide(edit rows, at, left_over)
+      :clear(_) => {}
+      :stop_if_zero(row) => if rows[row].bounds.low <= 0 {
+        made = min(made, rows[row].find(number => number == 0.0))
+      }
+      :stop_if_nonzero(row) => made = min(made, rows[row].find(number => number != 0.0))
+      :stop_if_negative(row) => if rows[row].bounds.low < 0 {
+        made = min(made, rows[row].find(number => number < 0.0))
+      }
+      :stop_unless_negative(row) => if rows[row].bounds.high >= 0 {
+        made = min(made, rows[row].find(number => number >= 0.0))
+      }
+    }
+  }
+
+  made
+}
+
+inline fn work(edit rows: [Batch], at: Rows, bounds: Bounds, answer: fn(F32, F32) -> F32) {
+  var answers: Floats = [0.0; width]
+  (first, second) = (rows[at.first].numbers, rows[at.second].numbers)
+  for k in 0..width { answers[k] = answer(first[k], second[k]) }
+  rows[at.result].put(answers, bounds)
+}
+
+inline fn divide(edit rows: [Batch], at: Rows, left_over: Size) {
+  var quotients: Floats = [0.0; width], rests: Floats = [0.0; width]
+  (first, second) = (rows[at.first].numbers, rows[at.second].numbers)
+  for k in 0..width {
+    quotients[k] = (first[k] / second[k]).trunc()
+    rests[k] = (-quotients[k]).mul_add(second[k], first[k])
+  }
+
+  (a, b) = (rows[at.first].bounds, rows[at.second].bounds)
+  rows[at.result].put(quotients, Bounds.signed(a, b, a.size()))
+  rows[left_over].put(rests, Bounds.signed(a, a, b.size()))
+}
+
+// The turns of a batch's first passes that depend on their numbers.
+inline fn mill_turns(edit rows: [Batch], found: Loop, passes: Int) -> Int {
+  for row in found.varying { rows[row].sum_digits() }
+
+  var ninths: Floats = [0.0; width]
+  for step in found.steps {
+    match step {
+      :add(at) | :subtract(at) => {
+        // Whatever the signs, the largest of the three numbers is the sum of the other two.
+        (a, b, c) = (rows[at.first].carries, rows[at.second].carries, rows[at.result].carries)
+        for k in 0..width {
+          carries = larger(larger(a[k], b[k]), c[k]).mul_add(2.0, -(a[k] + b[k] + c[k]))
+          ninths[k] = carries.mul_add(9.0, ninths[k])
+        }
+      }
+      :multiply(at) => {
+        (a, additions) = (rows[at.first].digit_sums, rows[at.second].digit_sums)
+        total = rows[at.result].digit_sums
+        for k in 0..width {
+          ninths[k] = additions[k].mul_add(9.0 + a[k], ninths[k] - total[k])
+        }
+      }
+      :divide(at, left_over) => {
+        (a, b) = (rows[at.first].digit_sums, rows[at.second].digit_sums)
+        (subtractions, rest) = (rows[at.result].digit_sums, rows[left_over].digit_sums)
+        for k in 0..width {
+          ninths[k] = subtractions[k].mul_add(9.0 + b[k], ninths[k] + rest[k] - a[k])
+        }
+      }
+      :clear(row) => {
+        held = rows[row].numbers
+        for k in 0..width {
+          ninths[k] += if held[k] != 0.0 { F32(9 * clear_turns) } else { 0.0 }
+        }
+      }
+      else => {}
+    }
+  }
+
+  sum_of_first(ninths, passes) / 9
+}
+
+// A step takes fewer than 5,000 ninths of a turn, so the sums stay exact for `loops.max_steps`.
+inline fn sum_of_first(lanes: Floats, count: Int) -> Int {
+  end = F32(count)
+  var sums = [F32(0); 16]
+  for part in 0..width by 16 {
+    for k in 0..16 {
+      sums[k] += if lane_indexes[part + k] < end { lanes[part + k] } else { 0.0 }
+    }
+  }
+
+  var total: u32 = 0
+  for k in 0..16 { total += (whole_from + sums[k]).bits() & 0x7f_ffff }
+  total
+}
+
+inline fn whole(lane: F32) -> Small {
+  lane.to_int(-max_size, max_size) else panic("a pass that was made has only small numbers")
+}
+
+inline fn larger(a: F32, b: F32) -> F32 {
+  if a > b { a } else { b }
+}
+
+inline fn Batch.put(edit self, numbers: Floats, bounds: Bounds) {
+  for k in 0..width { @numbers[k] = numbers[k] }
+  @bounds = bounds
+}
+
+inline fn Batch.fill(edit self, number: Small) {
+  @put([F32(number); width], Bounds { low: number, high: number })
+}
+
+// For a row that has just been filled with one number.
+inline fn Batch.fill_digit_sums(edit self) {
+  sum = mill.digit_sum(@bounds.low)
+  (sum_lane, carries_lane) = (F32(sum), F32((@bounds.size() - sum) / 9))
+  for k in 0..width {
+    @digit_sums[k] = sum_lane
+    @carries[k] = carries_lane
+  }
+}
+
+inline fn Batch.sum_digits(edit self) {
+  if @bounds.size() < 10_000 { @sum_digits_of(4) } else { @sum_digits_of(7) }
+}
+
+inline fn Batch.sum_digits_of(edit self, digits: Int) {
+  for k in 0..width {
+    size = @numbers[k].abs()
+    carries = carries_up_to(size, digits)
+    @carries[k] = carries
+    @digit_sums[k] = carries.mul_add(-9.0, size)
+  }
+}
+
+// Returns the first lane that meets the test, or `width`.
+inline fn Batch.find(self, is_met: fn(F32) -> Bool) -> Int {
+  var first = i32(width)
+  for k in 0..width {
+    first = min(first, if is_met(@numbers[k]) { i32(k) } else { width })
+  }
+
+  first
+}
+
+// From here up to twice this, an F32 holds just the whole numbers, and counts them in its low bits.
+const whole_from: F32 = 8_388_608.0
+
+// The carries in counting from zero up to `size`, which are size / 10 + size / 100 + ..., with each
+// rounded down. Each line adds one of those, and 1 more: it adds a half, and the sum then rounds to
+// the nearest. Where the F32 of a factor is a shade too small, the offset is 1 larger.
+inline fn carries_up_to(size: F32, digits: Int) -> F32 {
+  var sum = (size + 5.0).mul_add(0.1, whole_from)
+  sum = (size + 51.0).mul_add(0.01, sum)
+  sum = (size + 500.0).mul_add(0.001, sum)
+  if digits <= 4 { return sum - (whole_from + 3.0) }
+  sum = (size + 5001.0).mul_add(0.0001, sum)
+  sum = (size + 50_001.0).mul_add(0.00001, sum)
+  sum = (size + 500_001.0).mul_add(0.000001, sum)
+  sum - (whole_from + 6.0)
+}
+
+inline fn Bounds.of(low: Int, high: Int) -> Bounds? {
+  Bounds { low: try Small.of(low), high: try Small.of(high) }
+}
+
+// For an answer of up to this size, which can only be negative if one of its numbers can.
+inline fn Bounds.signed(a: Bounds, b: Bounds, size: Small) -> Bounds {
+  Bounds { low: if min(a.low, b.low) < 0 { -size } else { 0 }, high: size }
+}
+
+inline fn Bounds.size(self) -> Small { max(-@low, @high) }
