@@ -1,5 +1,6 @@
 // The fast way through a run. It takes the engine as far as it safely can, and prints what the
 // engine would have on the way. Whatever ends the run is left for the engine to meet.
+import cores
 import ./cards { Deck }
 import ./engine { Engine, TurnLimit }
 import ./plan { Plan, Position }
@@ -11,23 +12,56 @@ import ./stretch { State, Stretch }
 pub data Tuning {
   room: Size = 1 << 15,  // The steps in a plan.
   stretch_cards: Int = 1 << 18,
+  threads_after: Int? = 4,  // A run of fewer stretches than this is quicker on one core.
 }
 
-pub fn run(
-  edit machine: Engine,
-  deck: Deck,
-  limit: TurnLimit,
-  pace: Pace,
-  tuning: Tuning = Tuning {},
-) {
+pub fn Tuning.for_this_computer() -> Tuning {
+  if cores.count() > 1 { Tuning {} } else { Tuning { threads_after: none } }
+}
+
+pub fn run(edit machine: Engine, deck: Deck, limit: TurnLimit, pace: Pace, tuning: Tuning) {
   position = Position { operations: machine.operation_at, variables: machine.variable_at }
   plan = Plan(deck, position, tuning.room)
   var progress = Progress { state: State(machine), turns: machine.turns, printer: Printer(pace) }
+  var stretches = 0
   while not progress.state.has_left(plan) {
+    if stretches == tuning.threads_after {
+      progress = on_all_cores(progress, plan, limit, tuning.stretch_cards)
+      break
+    }
+
     if not progress.accept(progress.state.stretch(plan, tuning.stretch_cards), limit) { break }
+    stretches += 1
   }
 
   machine = progress.state.engine(plan, progress.turns)
+}
+
+// The numbers never depend on the turns. So one core scouts ahead for where each stretch starts,
+// and the others go over the stretches again to count their turns.
+fn on_all_cores(take start: Progress, plan: Plan, limit: TurnLimit, cards: Int) -> Progress {
+  (end, _) = cores.fold_stream(
+    copy start.state,
+    (edit scout) => next_start(edit scout, plan, cards),
+    :in_order,
+    start,
+    (take state) => state.stretch(plan, cards),
+    (edit progress, take next) => {
+      if not progress.accept(next, limit) { fail Stopped { progress } }
+    },
+  ) catch Stopped(stopped) {
+    return stopped.progress
+  }
+
+  end
+}
+
+type Stopped { progress: Progress }
+
+fn next_start(edit scout: State, plan: Plan, cards: Int) -> State? {
+  if scout.has_left(plan) { return none }
+  start = copy scout
+  if scout.scout(plan, cards) { start } else { none }
 }
 
 // How much of the run is settled and printed.

@@ -29,17 +29,23 @@ fn finish(take machine: Engine, deck: Deck, limit: TurnLimit, take printed: Text
   }
 }
 
-// Returns the turns that the express left to the engine.
+// Tries one core and several. Returns the turns that the express left to the engine.
 fn compare(deck: Deck, columns: [Number], limit: TurnLimit, tuning: Tuning = Tuning {}) -> Int {
   var store = Store()
   for column, number in columns { _ = store.write(Column(column), number) }
-  var machine = Engine(store)
-  expected = finish(machine, deck, limit, "")
+  expected = finish(Engine(store), deck, limit, "")
 
-  written = Stdout.out.size
-  run(edit machine, deck, limit, 60, tuning)
-  expect finish(machine, deck, limit, Stdout.out[written..].utf8_lossy()) == expected
-  expected.machine.turns - machine.turns
+  var turns_left = 0
+  thread_choices: List<Int?> = [none, 0, 2]
+  for threads_after in thread_choices {
+    var machine = Engine(store)
+    written = Stdout.out.size
+    run(edit machine, deck, limit, 60, Tuning { ..tuning, threads_after })
+    expect finish(machine, deck, limit, Stdout.out[written..].utf8_lossy()) == expected
+    turns_left = max(turns_left, expected.machine.turns - machine.turns)
+  }
+
+  turns_left
 }
 
 fn any_number(edit rng: random.Rng, digits: Int) -> Number {

@@ -47,6 +47,7 @@ pub simd fn Lanes.run(
   edit slots: [Number; slot_count],
   wanted: Int,
   edit meter: Meter,
+  counts: Bool,
 ) -> Int {
   simd512.enable()
   edit rows = @rows[..]
@@ -57,7 +58,7 @@ pub simd fn Lanes.run(
     }
 
     rows[row].fill(Small.of(number) else return 0)
-    rows[row].fill_digit_sums()
+    if counts { rows[row].fill_digit_sums() }
   }
 
   var passes = 0
@@ -65,16 +66,15 @@ pub simd fn Lanes.run(
     made = run_batch(edit rows, found, slots) else break
     if made == 0 { break }
     passes += made
-    meter.charge(made * found.back.turns + mill_turns(edit rows, found, made))
-
-    // Each pass was charged for clearing its own leftovers, in place of those of the one before.
-    for column in found.leftovers { meter.clear(slots[column]) }
+    if counts { charge(edit meter, edit rows, found, slots, made) }
     for (column, row) in found.results { slots[column] = whole(rows[row].numbers[made - 1]) }
-    for column in found.leftovers { meter.refund_clear(slots[column]) }
     if made < width { break }
   }
 
-  for (column, _) in found.results { meter.set(column, slots[column]) }
+  if counts {
+    for (column, _) in found.results { meter.set(column, slots[column]) }
+  }
+
   passes
 }
 
@@ -142,6 +142,23 @@ inline fn divide(edit rows: [Batch], at: Rows, left_over: Size) {
   (a, b) = (rows[at.first].bounds, rows[at.second].bounds)
   rows[at.result].put(quotients, Bounds.signed(a, b, a.size()))
   rows[left_over].put(rests, Bounds.signed(a, a, b.size()))
+}
+
+// Charges for a batch's first passes. The slots are as they were before it.
+inline fn charge(
+  edit meter: Meter,
+  edit rows: [Batch],
+  found: Loop,
+  slots: [Number; slot_count],
+  passes: Int,
+) {
+  meter.charge(passes * found.back.turns + mill_turns(edit rows, found, passes))
+
+  // Each pass was charged for clearing its own leftovers, in place of those of the one before.
+  for (column, row) in found.leftovers {
+    meter.clear(slots[column])
+    if rows[row].numbers[passes - 1] != 0.0 { meter.charge(-clear_turns) }
+  }
 }
 
 // The turns of a batch's first passes that depend on their numbers.

@@ -38,8 +38,8 @@ pub data Loop {
   varying: List<Row> = [],  // All of the other rows.
   counters: List<Counter> = [],
   steps: List<RowStep> = [],
-  results: List<(Column, Row)> = [],  // What a pass leaves in the columns that it writes.
-  leftovers: List<Column> = [],       // Those results that the next pass writes over unread.
+  results: List<(Column, Row)> = [],    // What a pass leaves in the columns that it writes.
+  leftovers: List<(Column, Row)> = [],  // Those results that the next pass writes over unread.
 }
 
 // Looks for such a loop at the start of a block's steps, whose jumps hold the numbers of blocks.
@@ -73,6 +73,7 @@ type Finder {
   written: Set<Slot>,
   rows: Map<Slot, Row> = Map(),       // What each slot holds at this point in the pass.
   handed_on: List<(Slot, Row)> = [],  // What the pass reads from the one before.
+  cleared_unread: List<Column> = [],
 }
 
 // Returns false for a step that rows can't do.
@@ -112,7 +113,12 @@ fn Finder.finish(take self) -> Loop? {
   }
 
   for slot in @written { @found.results.push((Column(slot), try @rows.get(slot))) }
-  for column in @found.leftovers { @found.steps.push(:clear(try @rows.get(column))) }
+  for column in @cleared_unread {
+    row = try @rows.get(column)
+    @found.leftovers.push((column, row))
+    @found.steps.push(:clear(row))
+  }
+
   take @found
 }
 
@@ -163,7 +169,7 @@ fn Finder.read(edit self, slot: Slot) -> Row {
 
 fn Finder.write(edit self, column: Column, was: Slot, row: Row) {
   if was != zero_slot {
-    if @rows.get(was) is some(held) { @push(:clear(held)) } else { @found.leftovers.push(column) }
+    if @rows.get(was) is some(held) { @push(:clear(held)) } else { @cleared_unread.push(column) }
   }
 
   @rows[column] = row

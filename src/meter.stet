@@ -7,8 +7,10 @@ import ./store { clear_turns }
 
 pub type Meter { sums: [DigitSum; slot_count], ninths: Int = 0 }
 
+pub fn Meter.idle() -> Meter { Meter { sums: [0; slot_count] } }
+
 pub fn Meter.new(slots: [Number; slot_count]) -> Meter {
-  var meter = Meter { sums: [0; slot_count] }
+  var meter = Meter.idle()
   for slot, number in slots {
     if number != 0 { meter.sums[slot] = digit_sum(number) }
   }
@@ -23,10 +25,6 @@ pub inline fn Meter.charge(edit self, turns: Int) { @ninths += 9 * turns }
 // Charges for clearing a column that holds this number, before it's written.
 pub inline fn Meter.clear(edit self, number: Number) {
   if number != 0 { @charge(clear_turns) }
-}
-
-pub inline fn Meter.refund_clear(edit self, number: Number) {
-  if number != 0 { @charge(-clear_turns) }
 }
 
 // Notes a number that didn't come from the mill.

@@ -47,17 +47,27 @@ pub fn State.has_left(self, plan: Plan) -> Bool { plan.steps[@at] is :leave }
 pub fn State.stretch(take self, plan: Plan, cards: Int) -> Stretch? {
   hint.no_inline()
   var meter = Meter(@slots), entries = List<Entry>()
-  @at = try @follow(plan, cards, edit meter, edit entries)
+  @at = try @follow(plan, cards, edit meter, edit entries, counts: true)
   Stretch { end: self, turns: meter.turns(), entries }
 }
 
-// Returns the step that it got to.
+// Goes to where `stretch` would end, without counting turns, which is several times as fast.
+// Returns false if the mill jams.
+pub fn State.scout(edit self, plan: Plan, cards: Int) -> Bool {
+  hint.no_inline()
+  var meter = Meter.idle(), entries = List<Entry>()
+  @at = @follow(plan, cards, edit meter, edit entries, counts: false) else return false
+  true
+}
+
+// Returns the step that it got to. Unless it `counts`, it leaves the meter and the entries alone.
 inline fn State.follow(
   edit self,
   plan: Plan,
   cards: Int,
   edit meter: Meter,
   edit entries: List<Entry>,
+  counts: Bool,
 ) -> Size? {
   steps = plan.steps[..]
   var at = @at, cards_left = cards
@@ -69,60 +79,63 @@ inline fn State.follow(
       :add(slots) => {
         (first, second) = (@slots[slots.first], @slots[slots.second])
         answer = try Number.of(first + second)
-        @write(slots.result, slots.was, answer, edit meter)
-        meter.add(slots, first, second, answer)
+        @write(slots.result, slots.was, answer, edit meter, counts)
+        if counts { meter.add(slots, first, second, answer) }
         continue
       }
       :subtract(slots) => {
         (first, second) = (@slots[slots.first], @slots[slots.second])
         answer = try Number.of(first - second)
-        @write(slots.result, slots.was, answer, edit meter)
-        meter.add(slots, first, -second, answer)
+        @write(slots.result, slots.was, answer, edit meter, counts)
+        if counts { meter.add(slots, first, -second, answer) }
         continue
       }
       :multiply(slots, places) => {
         (answer, dropped) = try product(@slots[slots.first], @slots[slots.second], places)
-        @write(slots.result, slots.was, answer, edit meter)
-        meter.multiply(slots, answer, dropped)
+        @write(slots.result, slots.was, answer, edit meter, counts)
+        if counts { meter.multiply(slots, answer, dropped) }
         continue
       }
       :divide(slots, places) => {
         unit = mill.powers_of_ten[places]
         (answer, left_over) = try scale(@slots[slots.first], unit, @slots[slots.second])
-        @write(slots.result, slots.was, answer, edit meter)
-        meter.divide(slots, answer, left_over)
+        @write(slots.result, slots.was, answer, edit meter, counts)
+        if counts { meter.divide(slots, answer, left_over) }
         continue
       }
       :remainder(slots) => {
         (first, second) = (@slots[slots.first], @slots[slots.second])
         if second == 0 { return none }
         answer = first % second
-        @write(slots.result, slots.was, answer, edit meter)
-        meter.remainder(slots, first / second, answer)
+        @write(slots.result, slots.was, answer, edit meter, counts)
+        if counts { meter.remainder(slots, first / second, answer) }
         continue
       }
       :move(slots) => {
-        @write(slots.result, slots.was, @slots[slots.first], edit meter)
-        meter.move(slots)
+        @write(slots.result, slots.was, @slots[slots.first], edit meter, counts)
+        if counts { meter.move(slots) }
         continue
       }
       :set(column, was, number) => {
-        @write(column, was, number, edit meter)
-        meter.set(column, number)
+        @write(column, was, number, edit meter, counts)
+        if counts { meter.set(column, number) }
         continue
       }
       :empty(column) => {
         @slots[column] = 0
-        meter.set(column, 0)
+        if counts { meter.set(column, 0) }
         continue
       }
       :print(slot, places, turns) => {
-        entries.push(Entry { turns: meter.turns() + turns, number: @slots[slot], places })
+        if counts {
+          entries.push(Entry { turns: meter.turns() + turns, number: @slots[slot], places })
+        }
+
         cards_left -= line_cards
         continue
       }
       :bell(turns) => {
-        entries.push(Entry { turns: meter.turns() + turns })
+        if counts { entries.push(Entry { turns: meter.turns() + turns }) }
         cards_left -= line_cards
         continue
       }
@@ -136,7 +149,8 @@ inline fn State.follow(
         if wait != 0 { continue }
         found = plan.loops[index]
         weight = Int(found.back.cards).ceil_div(lane_cards)
-        cards_left -= weight * side_by_side.run(found, edit @slots, cards_left / weight, edit meter)
+        cards_left -= weight
+          * side_by_side.run(found, edit @slots, cards_left / weight, edit meter, counts)
         continue
       }
       :jump(jump) => jump
@@ -147,14 +161,21 @@ inline fn State.follow(
     }
 
     at = jump.to
-    meter.charge(jump.turns)
+    if counts { meter.charge(jump.turns) }
     cards_left -= jump.cards
     if cards_left <= 0 { return at }
   }
 }
 
-inline fn State.write(edit self, column: Column, was: Slot, number: Number, edit meter: Meter) {
-  meter.clear(@slots[was])
+inline fn State.write(
+  edit self,
+  column: Column,
+  was: Slot,
+  number: Number,
+  edit meter: Meter,
+  counts: Bool,
+) {
+  if counts { meter.clear(@slots[was]) }
   @slots[column] = number
 }
 
