@@ -4,7 +4,7 @@ import cores
 import ./cards { Deck }
 import ./engine { Engine, TurnLimit }
 import ./plan { Plan, Position }
-import ./printer { Printer, flush }
+import ./printer { Entry, Printer, flush }
 import ./report { Pace }
 import ./stretch { State, Stretch }
 
@@ -23,15 +23,23 @@ pub fn run(edit machine: Engine, deck: Deck, limit: TurnLimit, pace: Pace, tunin
   position = Position { operations: machine.operation_at, variables: machine.variable_at }
   plan = Plan(deck, position, tuning.room)
   var progress = Progress { state: State(machine), turns: machine.turns, printer: Printer(pace) }
-  var stretches = 0
-  while not progress.state.has_left(plan) {
-    if stretches == tuning.threads_after {
-      progress = on_all_cores(progress, plan, limit, tuning.stretch_cards)
-      break
-    }
+  with Spares = SpareLists {} {
+    var stretches = 0
+    while not progress.state.has_left(plan) {
+      if stretches == tuning.threads_after {
+        progress = on_all_cores(progress, plan, limit, tuning.stretch_cards)
+        break
+      }
 
-    if not progress.accept(progress.state.stretch(plan, tuning.stretch_cards), limit) { break }
-    stretches += 1
+      if not progress.accept(
+        progress.state.stretch(plan, tuning.stretch_cards, Spares.borrow()),
+        limit,
+      ) {
+        break
+      }
+
+      stretches += 1
+    }
   }
 
   machine = progress.state.engine(plan, progress.turns)
@@ -45,7 +53,7 @@ fn on_all_cores(take start: Progress, plan: Plan, limit: TurnLimit, cards: Int) 
     (edit scout) => next_start(edit scout, plan, cards),
     :in_order,
     start,
-    (take state) => state.stretch(plan, cards),
+    (take state) => state.stretch(plan, cards, Spares.borrow()),
     (edit progress, take next) => {
       if not progress.accept(next, limit) { fail Stopped { progress } }
     },
@@ -68,13 +76,21 @@ fn next_start(edit scout: State, plan: Plan, cards: Int) -> State? {
 type Progress { state: State, turns: Int, printer: Printer }
 
 // Returns false if the stretch jammed, or might have drawn a card at the limit.
-fn Progress.accept(edit self, next: Stretch?, limit: TurnLimit) -> Bool {
-  stretch = next else return false
+fn Progress.accept(edit self, take next: Stretch?, limit: TurnLimit) -> Bool {
+  stretch = take next else return false
   if @turns + stretch.turns > limit { return false }
 
   @printer.print(@turns, stretch.entries)
   flush()
   @state = stretch.end
   @turns += stretch.turns
+  Spares.give_back(take stretch.entries)
   true
 }
+
+// Lists of entries are used again, or each core's allocator would keep megabytes of freed ones.
+type SpareLists { lists: List<List<Entry>> = [] }
+locked port Spares = SpareLists { borrow, give_back }
+
+fn SpareLists.borrow(edit self) -> List<Entry> { @lists.pop() else [] }
+fn SpareLists.give_back(edit self, take list: List<Entry>) { @lists.push(list) }

@@ -1,6 +1,7 @@
 // Sets answers and bells as lines of output. A table can have millions of rows, so this writes
 // eight digits at a time into one buffer. report.clock and report.decimal say what the lines have
 // to be.
+import arrays
 import io
 import ./mill { Number, Places }
 import ./report { Pace }
@@ -114,7 +115,7 @@ inline fn put_whole(edit line: [u8], start: Size, number: u64) -> Size {
 
 // Leaves out the zeros in front, but never the last digit.
 inline fn put_leading(edit line: [u8], at: Size, number: u64) -> Size {
-  digits = eight_digits(number)
+  digits = if number < 10_000 { u64(four_digits[number]) << 32 } else { eight_digits(number) }
   zeros = (digits | (1 << 56)).trailing_zeros() / 8
   line.store_le64(at, (digits | eight_zeros) >> (8 * zeros))
   at + 8 - zeros
@@ -126,7 +127,7 @@ inline fn put_eight(edit line: [u8], at: Size, number: u64) -> Size {
 }
 
 // Each has a digit in each byte, with the first in the lowest.
-const four_digits: List<u32> = List.filled_by(10_000, n => {
+const four_digits: [u32; 10_000] = arrays.filled_by(n => {
   u32((n / 1000) | ((n / 100 % 10) << 8) | ((n / 10 % 10) << 16) | ((n % 10) << 24))
 })
 

@@ -1,6 +1,5 @@
 // Follows a plan for a stretch of many cards. A stretch is all or nothing: if the mill jams in it,
 // it's thrown away, and the engine goes over those cards again to say what happened.
-import hint
 import ./cards { Column, column_count }
 import ./engine { Engine }
 import ./lanes { Lanes }
@@ -44,17 +43,23 @@ pub fn State.engine(self, plan: Plan, turns: Int) -> Engine {
 pub fn State.has_left(self, plan: Plan) -> Bool { plan.steps[@at] is :leave }
 
 // Goes on for about `cards` cards, or until the plan leaves off. Returns none if the mill jams.
-pub fn State.stretch(take self, plan: Plan, cards: Int) -> Stretch? {
-  hint.no_inline()
-  var meter = Meter(@slots), entries = List<Entry>()
+// The list is only for its memory.
+pub simd fn State.stretch(
+  take self,
+  plan: Plan,
+  cards: Int,
+  take entries: List<Entry>,
+) -> Stretch? {
+  var meter = Meter(@slots)
+  entries.clear()
+  entries.reserve(cards / line_cards)
   @at = try @follow(plan, cards, edit meter, edit entries, counts: true)
   Stretch { end: self, turns: meter.turns(), entries }
 }
 
 // Goes to where `stretch` would end, without counting turns, which is several times as fast.
 // Returns false if the mill jams.
-pub fn State.scout(edit self, plan: Plan, cards: Int) -> Bool {
-  hint.no_inline()
+pub simd fn State.scout(edit self, plan: Plan, cards: Int) -> Bool {
   var meter = Meter.idle(), entries = List<Entry>()
   @at = @follow(plan, cards, edit meter, edit entries, counts: false) else return false
   true
