@@ -31,13 +31,8 @@ pub fn run(edit machine: Engine, deck: Deck, limit: TurnLimit, pace: Pace, tunin
         break
       }
 
-      if not progress.accept(
-        progress.state.stretch(plan, tuning.stretch_cards, Spares.borrow()),
-        limit,
-      ) {
-        break
-      }
-
+      next = progress.state.stretch(plan, tuning.stretch_cards, Spares.borrow())
+      if not progress.accept(next, limit) { break }
       stretches += 1
     }
   }

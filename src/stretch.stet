@@ -20,8 +20,10 @@ const line_cards = 48
 // In lanes, this many cards count as one, so that all stretches take about as long.
 const lane_cards = 8
 
-// Many loops end within a few passes, and a batch of lanes would be wasted on those.
+// Many loops end within a few passes, and a batch of lanes would be wasted on those. So a loop
+// makes its first passes singly, and more of them for as long as batches turn out too short.
 const passes_before_lanes = 4
+const passes_worth_lanes = 16
 
 // The start of a plan that was made from where the engine stands.
 pub fn State.new(machine: Engine) -> State {
@@ -66,6 +68,7 @@ pub simd fn State.scout(edit self, plan: Plan, cards: Int) -> Bool {
 }
 
 // Returns the step that it got to. Unless it `counts`, it leaves the meter and the entries alone.
+// Where it stops must never depend on `counts`, since each stretch starts where the scout stopped.
 inline fn State.follow(
   edit self,
   plan: Plan,
@@ -76,7 +79,7 @@ inline fn State.follow(
 ) -> Size? {
   steps = plan.steps[..]
   var at = @at, cards_left = cards
-  var side_by_side = Lanes(plan.loops), wait = passes_before_lanes
+  var side_by_side = Lanes(plan.loops), patience = passes_before_lanes, wait = passes_before_lanes
   loop {
     step = steps[at]
     at += 1
@@ -145,7 +148,7 @@ inline fn State.follow(
         continue
       }
       :enter_loop => {
-        wait = passes_before_lanes
+        wait = patience
         at += 1
         continue
       }
@@ -154,8 +157,9 @@ inline fn State.follow(
         if wait != 0 { continue }
         found = plan.loops[index]
         weight = Int(found.back.cards).ceil_div(lane_cards)
-        cards_left -= weight
-          * side_by_side.run(found, edit @slots, cards_left / weight, edit meter, counts)
+        passes = side_by_side.run(found, edit @slots, cards_left / weight, edit meter, counts)
+        cards_left -= weight * passes
+        patience = if passes < passes_worth_lanes { patience + 1 } else { passes_before_lanes }
         continue
       }
       :jump(jump) => jump
