@@ -3,7 +3,6 @@
 // A lane is an F32, since vectors can't divide integers. It's only given whole numbers of up to
 // seven digits. Those are below 2^24, so an F32 holds each exactly, and a quotient that falls short
 // of a whole number is never rounded up to it.
-import arrays
 import cpu/simd512
 import ./loops { Loop, Rows }
 import ./meter { Meter }
@@ -18,7 +17,13 @@ const max_size = 9_999_999
 type Small = Int where -max_size <= it <= max_size
 
 type Floats = [F32; width]
-const lane_indexes: Floats = arrays.filled_by(k => F32(k))
+const lane_indexes: Floats = number_the_lanes()
+
+fn number_the_lanes() -> Floats {
+  var indexes: Floats = [0.0; width]
+  for k in 0..width { indexes[k] = F32(k) }
+  indexes
+}
 
 // One of a loop's rows, for the batch in hand. A lane whose pass comes after the loop has stopped
 // may hold anything.

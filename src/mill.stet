@@ -6,8 +6,6 @@
 // gives 1 to the next, so it lowers the sum of the digits by exactly 9, and the digit sums before
 // and after tell how many there were.
 
-import arrays
-
 pub const wheels = 18
 pub const max_number = 999_999_999_999_999_999
 
@@ -130,8 +128,13 @@ pub type DigitSum = u32 where it <= 5 * 4 * 9
 
 type FourDigitSum = u8 where it <= 4 * 9
 
-const four_digit_sums: [FourDigitSum; 10_000] =
-  arrays.filled_by(n => u8(n / 1000 + n / 100 % 10 + n / 10 % 10 + n % 10))
+const four_digit_sums: [FourDigitSum; 10_000] = sum_each_four_digits()
+
+fn sum_each_four_digits() -> [FourDigitSum; 10_000] {
+  var sums: [FourDigitSum; 10_000] = [0; 10_000]
+  for n in 0..10_000 { sums[n] = u8(n / 1000 + n / 100 % 10 + n / 10 % 10 + n % 10) }
+  sums
+}
 
 // Most numbers have at most eight digits, and take two lookups with no loop.
 pub inline fn digit_sum(number: Number) -> DigitSum {

@@ -1,7 +1,6 @@
 // Sets answers and bells as lines of output. A table can have millions of rows, so this writes
 // eight digits at a time into one buffer. report.clock and report.decimal say what the lines have
 // to be.
-import arrays
 import io
 import ./mill { Number, Places }
 import ./report { Pace }
@@ -127,9 +126,16 @@ inline fn put_eight(edit line: [u8], at: Size, number: u64) -> Size {
 }
 
 // Each has a digit in each byte, with the first in the lowest.
-const four_digits: [u32; 10_000] = arrays.filled_by(n => {
-  u32((n / 1000) | ((n / 100 % 10) << 8) | ((n / 10 % 10) << 16) | ((n % 10) << 24))
-})
+const four_digits: [u32; 10_000] = spell_each_four_digits()
+
+fn spell_each_four_digits() -> [u32; 10_000] {
+  var all = [u32(0); 10_000]
+  for n in 0..10_000 {
+    all[n] = u32((n / 1000) | ((n / 100 % 10) << 8) | ((n / 10 % 10) << 16) | ((n % 10) << 24))
+  }
+
+  all
+}
 
 inline fn eight_digits(number: u64) -> u64 {
   u64(four_digits[number / 10_000]) | (u64(four_digits[number % 10_000]) << 32)
