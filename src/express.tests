@@ -7,6 +7,7 @@ import ./mill { Number, max_number }
 import ./model
 import ./script
 import ./store { Store }
+import ./loops
 
 with Stdout, Console = FakeStdout.new()
 
@@ -206,4 +207,34 @@ test "a loop's numbers can outgrow the lanes, or shrink into them" {
   (start, stride) =
     each((9_999_700, 1), (-9_999_700, -1), (10_000_100, -1), (3_333_100, 1), (1, 77_777))
   expect compare(deck, [start, stride, 3, 500, 1], max_number, Tuning { stretch_cards: 300 }) == 0
+}
+
+test "a loop in lanes ends at the right pass, whatever the signs of its numbers" {
+  branch = branches[each(0..3)]
+  ending = each("{branch} top | V5", "{branch} out | V5\nwind top")
+  deck = script.parse("""
+    top: add | V0, V1 keep, V0
+    {arithmetic[each(0..5)]} | V0 keep, V2 keep, V5
+    {ending}
+    out: bell
+    """)
+
+  // From 133, the counter reaches zero in the last lane of a batch.
+  for (start, stride) in [(20, -1), (-20, 1), (133, -1), (-133, 1), (41, -2)] {
+    for second in [-500, 0, 500] {
+      _ = compare(deck, [start, stride, second], 9000, Tuning { stretch_cards: 60 })
+    }
+  }
+}
+
+test "the longest loop for lanes has room for its rows and its turns" {
+  var text = "top:\n", columns = List<Number>()
+  for n in 0..loops.max_steps - 1 {
+    text.add("divide | V{2 * n} keep, V{2 * n + 1} keep, V{500 + n}\n")
+    columns.extend([9_989_001, 999])
+  }
+
+  deck = script.parse("{text}wind top")
+  expect Plan(deck, Position { operations: 0, variables: 0 }, 1000).loops.size == 1
+  _ = compare(deck, columns, 1_500_000, Tuning { stretch_cards: 300 })
 }

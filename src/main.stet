@@ -64,7 +64,7 @@ const turns_between_flushes = 1 << 20
 
 // If a run goes on after the express has left off, the engine cranks for this many turns before the
 // express is tried again. Each rest is longer, so a deck that it doesn't suit loses little.
-const first_express_rest = 1 << 20
+const first_express_rest = 1 << 24
 
 fn main() -> u8 {
   command = cli.read<Command>("brass-mill") catch e { return cli.report(e) }

@@ -26,3 +26,14 @@ grep -q '^gave up after 200,000,200,000 turns' out
 "$PROGRAM" punch listed.txt ops2 vars2
 cmp ops ops2
 cmp vars vars2
+
+# This loop is too long for a plan, so the express and the engine take it over from each other.
+{
+  printf 'set 1 | V1\ntop:\n'
+  awk 'BEGIN { for (i = 0; i < 100000; i++) print "add | V2, V1 keep, V2" }'
+  printf 'subtract | V0, V1 keep, V0\nwind-if-nonzero top | V0 keep\n'
+} > long.txt
+"$PROGRAM" punch long.txt ops vars
+timeout 30 "$PROGRAM" run ops vars --set V0=150 --columns > out
+grep -qx 'V2 = 15000000' out
+grep -q '^finished after 151,268,928 turns' out
