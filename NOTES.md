@@ -15,7 +15,8 @@ own. README.md gives them. These are the choices that the owner is likeliest to 
 - **What if an answer doesn't fit its column?** The engine stops. It doesn't drop the top digits.
 
 ## Rules that must always hold
-1. The same cards always give the same answers and bells, after the same number of turns.
+1. The same cards always give the same answers and bells, after the same number of turns, on any
+   number of cores and with or without `--trace`.
 2. An answer is never silently wrong. The mill's arithmetic is exact, or the engine stops.
 3. A destructive read leaves its column at zero. A restoring read leaves it as it was, and costs
    more. Neither disturbs another column.

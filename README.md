@@ -1,8 +1,8 @@
 # Brass Mill
 An emulator for an imaginary calculating engine that's turned by a crank. One chain of punched cards
 chooses the operations, and another names the columns that they work on. It prints the engine's
-answers and bells, and how long the cranking would take. A century of counting primes takes about
-a second.
+answers and bells, and how long the cranking would take. A thousand years of counting primes takes
+about a quarter of a second.
 
     stet release -o out/brass-mill
     out/brass-mill punch decks/squares.txt squares.ops squares.vars
@@ -28,7 +28,8 @@ and `--columns` to show the store at the end. It exits with 0 if the engine fini
 stopped it, 2 for a bad file or option, and 3 at the turn limit.
 
 decks/ has more samples. pi.txt works in fixed point, invoice.txt reuses its operation cards on other
-columns, slipped.txt falls out of step, and primes.txt takes days:
+columns, slipped.txt falls out of step, roots.txt prints a table of square roots, and primes.txt takes
+days:
 
     out/brass-mill punch decks/primes.txt primes.ops primes.vars
     out/brass-mill run primes.ops primes.vars --set V0=1000
@@ -100,7 +101,31 @@ complement, and codes are ASCII.
 Anything else is refused, with the card's number, before the crank turns. There's no checksum, so
 damage that happens to make another valid card isn't noticed.
 
+## Speed
+| Load, on 4 cores with AVX-512 | Time | Memory | On one core |
+|-|-|-|-|
+| primes.txt with V0=3000000, which is 1,200 years of cranking | 0.22 s | 3 MB | 0.45 s |
+| roots.txt with V0=10000000, written to a file of 325 MB | 0.40 s | 4 MB | 0.83 s |
+
+Those are the best of several runs. `STET_CORES=1` in the environment keeps a run to one core.
+
+There are two ways through a deck. The **plain engine**, src/engine.stet, draws one card at a time.
+The **express**, src/express.stet, does most of every run that has no `--trace`:
+- plan.stet translates the cards once, into steps that need no checks of roles or winding.
+- stretch.stet follows those steps, and meter.stet counts their turns.
+- If a loop only hands counters from pass to pass (loops.stet), lanes.stet makes 128 passes at once,
+  for as long as its numbers are sure to have seven digits at most.
+- One core scouts ahead without counting turns, while the others count them and print.
+
+The express leaves a halt, a fault, the turn limit and any cards beyond a plan's 32,768 steps to the
+plain engine. src/main.counts is a profile for the compiler, and bench/train.sh says how to make it
+again after a change to that code.
+
 ## What's proved and what's tested
+The proofs cover the plain engine and the card reader. **Nothing is proved of the express,** which has
+its own arithmetic, reads and winding. So for a run without `--trace`, the first four rules here rest
+on the tests that compare the two.
+
 Proved, for every input:
 - Any answer that the mill gives is exact, and it jams only on a division by zero or an answer that
   doesn't fit.
@@ -114,10 +139,12 @@ Proved, for every input:
   read as the card that's punched that way.
 
 Only tested:
+- That the express gives the plain engine's answers, times, columns and faults, on one core and on
+  several. That's tried on the samples, and on generated decks and loops.
 - The turns for arithmetic and carries, against a model that moves one wheel at a time.
-- Whole runs, against a model that moves one card at a time. That covers which columns an operation
-  uses, when a branch is taken and where it lands, variable cards that are left over, and the total
-  of turns.
+- Whole runs of the plain engine, against a model that moves one card at a time. That covers which
+  columns an operation uses, when a branch is taken and where it lands, variable cards that are left
+  over, and the total of turns.
 - That valid cards are accepted, and that `punch` and `list` undo each other.
 - Scripts, the wording of messages, the clock and the command line.
 
