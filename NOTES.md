@@ -24,7 +24,8 @@ own. README.md gives them. These are the choices that the owner is likeliest to 
 5. Winding costs a turn for every card passed, on either chain and in either direction.
 6. If the chains fall out of step, the engine stops before it does any of that operation, and names
    both cards.
-7. A damaged card is refused and named. It's never taken for some other card.
+7. Bytes that aren't a valid card are refused, with the card's number, before the crank turns. Damage
+   that makes another valid card isn't noticed.
 
 ## Other rules
 - Cards are numbered from 1 on each chain. A chain that has run out is named by the number that its
