@@ -3,11 +3,11 @@ import random
 import system { FakeStdout }
 import ./cards { Column }
 import ./engine { Event, Fault }
+import ./likely { Job, any_number, arithmetic, branches }
+import ./loops
 import ./mill { Number, max_number }
-import ./model
 import ./script
 import ./store { Store }
-import ./loops
 
 with Stdout, Console = FakeStdout.new()
 
@@ -49,17 +49,13 @@ fn compare(deck: Deck, columns: [Number], limit: TurnLimit, tuning: Tuning = Tun
   turns_left
 }
 
-fn any_number(edit rng: random.Rng, digits: Int) -> Number {
-  size = rng.below(10.pow(rng.below(digits + 1)))
-  if rng.below(3) == 0 { -size } else { size }
-}
-
 fn compare_likely_deck(seed: u64) {
   var rng = random.new(seed)
-  deck = model.likely_deck(edit rng)
+  deck = likely.deck(edit rng)
   columns = List.filled_by(4, _ => any_number(edit rng, 12))
   tuning = Tuning { room: rng.below(200), stretch_cards: 1 + rng.below(40) }
-  _ = compare(deck, columns, rng.below(1500), tuning)
+  job = Job { deck, columns }.scattered(edit rng)
+  _ = compare(job.deck, job.columns, rng.below(1500), tuning)
 }
 
 test "the express agrees with the engine" (seed: u64) { compare_likely_deck(seed) }
@@ -101,7 +97,7 @@ test "it never passes the turn limit" {
   expect compare(deck, [0, 7], each(0..80), Tuning { stretch_cards: 1 }) < 30
 }
 
-test "a loop can empty more sets of columns than a plan has versions for" {
+test "a loop can empty more sets of columns than a plan has versions for" (seed: u64) {
   var text = "top: add | V0, V1 keep, V0\n"
   for column in 2..8 {
     text.add("""
@@ -115,7 +111,22 @@ test "a loop can empty more sets of columns than a plan has versions for" {
   }
 
   deck = script.parse("{text}wind-if-negative top | V0 keep")
-  expect compare(deck, [-90, 1, 2, 3, 5, 7, 11, 13], max_number, Tuning { stretch_cards: 70 }) == 0
+  var rng = random.new(seed)
+  job = Job { deck, columns: [-90, 1, 2, 3, 5, 7, 11, 13] }.scattered(edit rng)
+  expect compare(job.deck, job.columns, max_number, Tuning { stretch_cards: 70 }) == 0
+}
+
+test "emptying or writing any column leaves all the others as they were" {
+  var text = ""
+  for n in 0..1000 {
+    text.add("print | V{n * 7 % 1000}\nprint | V{n * 7 % 1000} keep\n")
+  }
+
+  for n in 0..1000 {
+    text.add("print | V{n * 13 % 1000} keep\nset {n} | V{n * 13 % 1000}\n")
+  }
+
+  expect compare(script.parse(text), List.filled_by(1000, n => Number(n + 1)), max_number) == 0
 }
 
 test "a run of cards can be longer than a block" {
@@ -124,61 +135,10 @@ test "a run of cards can be longer than a block" {
   expect compare(deck, [0, 7], max_number, Tuning { room: 300 }) > 0
 }
 
-// Most of these loops can run in lanes. V0 and V1 are counters, V2 to V4 stay as they are, and V5
-// to V8 are written before they're read.
-fn likely_loop(edit rng: random.Rng) -> Text {
-  var lines: List<Text> = [], readable: List<Int> = [0, 1, 2, 3, 4]
-  for _ in 0..rng.below(8) {
-    (first, second) = (any_read(edit rng, readable), any_read(edit rng, readable))
-    if rng.below(8) == 0 {
-      lines.push("{pick(edit rng, branches)} out | {first}")
-      continue
-    }
-
-    result = if rng.below(30) == 0 { rng.below(5) } else { 5 + rng.below(4) }
-    readable.push(result)
-    lines.push(
-      if rng.below(6) == 0 {
-        "set {any_number(edit rng, 8)} | V{result}"
-      } else {
-        "{pick(edit rng, arithmetic)} | {first}, {second}, V{result}"
-      }
-    )
-  }
-
-  lines.insert(rng.below(lines.size + 1), "add | V0, V2 keep, V0")
-  lines.insert(rng.below(lines.size + 1), pick(edit rng, strides))
-  "top:\n{lines.join("\n")}\n{pick(edit rng, loop_ends)}\nout: print | V5"
-}
-
-const arithmetic: List<Text> = ["add", "subtract", "multiply", "divide", "remainder"]
-const branches: List<Text> = ["wind-if-zero", "wind-if-nonzero", "wind-if-negative"]
-
-const strides: List<Text> = [
-  "add | V3 keep, V1, V1",
-  "subtract | V1 keep, V3 keep, V1",
-  "subtract | V3 keep, V1, V1",
-  "set 7 | V9\nadd | V1, V9, V10\nadd | V9, V10, V1",
-]
-
-const loop_ends: List<Text> = [
-  "wind-if-nonzero top | V0 keep",
-  "wind-if-negative top | V0 keep",
-  "divide | V2 keep, V0 keep, V11\nwind-if-zero top | V11 keep",
-  "wind-if-zero out | V0 keep\nwind top",
-]
-
-fn pick(edit rng: random.Rng, choices: [Text]) -> Text { choices[rng.below(choices.size)] }
-
-fn any_read(edit rng: random.Rng, readable: [Int]) -> Text {
-  column = readable[rng.below(readable.size)]
-  if column < 5 or rng.below(3) > 0 { "V{column} keep" } else { "V{column}" }
-}
-
 // Returns whether the plan has a loop for lanes.
 fn compare_likely_loop(seed: u64) -> Bool {
   var rng = random.new(seed)
-  deck = script.parse(likely_loop(edit rng))
+  deck = script.parse(likely.single_loop(edit rng))
   columns: List<Number> = [
     -1 - rng.below(300),
     any_number(edit rng, 7),
@@ -187,8 +147,9 @@ fn compare_likely_loop(seed: u64) -> Bool {
     any_number(edit rng, 7),
   ]
 
-  _ = compare(deck, columns, 300_000, Tuning { stretch_cards: 1 + rng.below(900) })
-  not Plan(deck, Position { operations: 0, variables: 0 }, 1000).loops.is_empty()
+  job = Job { deck, columns }.scattered(edit rng)
+  _ = compare(job.deck, job.columns, 300_000, Tuning { stretch_cards: 1 + rng.below(900) })
+  not Plan(job.deck, Position { operations: 0, variables: 0 }, 1000).loops.is_empty()
 }
 
 test "loops in lanes agree with the engine" (seed: u64) { _ = compare_likely_loop(seed) }

@@ -2,13 +2,13 @@
 import random
 import ./cards { Condition, Deck, Operation, Role, Variable, Winding }
 import ./engine { Engine }
+import ./likely { Job }
+import ./mill { Number }
 import ./store { Store }
 import ./wheel_model
 
 // What can be seen of a run. `log` has each answer and bell, with the turn that it came on.
 data Outcome { log: List<Text>, end: Text, turns: Int, columns: List<Int>, stands_at: (Int, Int) }
-
-const columns_used = 4
 
 type Model {
   columns: List<Int>,
@@ -114,8 +114,8 @@ fn is_taken(condition: Condition, tested: [Int]) -> Bool {
   }
 }
 
-fn by_model(deck: Deck, start: [Int], limit: Int) -> Outcome {
-  var model = Model { columns: copy start }, end: Text? = none
+fn by_model(deck: Deck, start: [Number], limit: Int) -> Outcome {
+  var model = Model { columns: start.map(number => Int(number)) }, end: Text? = none
   while end is none {
     end = if model.operation == deck.operations.size {
       if model.variable == deck.variables.size { "finished" } else { "left over" }
@@ -136,7 +136,7 @@ fn by_model(deck: Deck, start: [Int], limit: Int) -> Outcome {
 }
 
 // Pauses every `stride` turns, which must make no difference.
-fn by_engine(deck: Deck, start: [Int], limit: Int, stride: Int) -> Outcome {
+fn by_engine(deck: Deck, start: [Number], limit: Int, stride: Int) -> Outcome {
   var store = Store()
   for column, number in start { _ = store.write(u16(column), number) }
   var machine = Engine(store), log = List<Text>(), end = ""
@@ -164,62 +164,15 @@ fn by_engine(deck: Deck, start: [Int], limit: Int, stride: Int) -> Outcome {
     log,
     end,
     turns: machine.turns,
-    columns: List.filled_by(columns_used, column => Int(machine.store.columns[column])),
+    columns: machine.store.columns.map(number => Int(number)),
     stands_at: (machine.operation_at, machine.variable_at),
-  }
-}
-
-// A deck of random cards would stop at once. This one is in step, and most of its branches land in
-// step, though a few slip by a card or two.
-pub fn likely_deck(edit rng: random.Rng) -> Deck {
-  var operations = List.filled_by(1 + rng.below(12), _ => any_operation(edit rng))
-  var variables = List<Variable>(), starts: List<Int> = [0]
-  for operation in operations {
-    for role in roles_wanted(operation) {
-      keeps = role.is_read and rng.below(4) > 0
-      variables.push(Variable { role, column: u16(rng.below(columns_used)), keeps })
-    }
-
-    starts.push(variables.size)
-  }
-
-  for at, edit operation in operations {
-    :wind(condition, _) = operation else continue
-    target = rng.below(starts.size)
-    winding = Winding {
-      operations: i32(target - at - 1 + slip(edit rng)),
-      variables: i32(starts[target] - starts[at + 1] + slip(edit rng)),
-    }
-
-    operation = :wind(condition, winding)
-  }
-
-  Deck { operations, variables }
-}
-
-fn slip(edit rng: random.Rng) -> Int {
-  if rng.below(6) == 0 { rng.below(7) - 3 } else { 0 }
-}
-
-fn any_operation(edit rng: random.Rng) -> Operation {
-  match rng.below(16) {
-    0 | 1 => :work(:add)
-    2 | 3 => :work(:subtract)
-    4 => :work(:multiply(u8(rng.below(3))))
-    5 => :work(:divide(u8(rng.below(3))))
-    6 => :work(:remainder)
-    7 => :set(rng.below(2000) - 1000)
-    8 | 9 => :print(u8(rng.below(19)))
-    10 => :bell
-    11 => :halt
-    else => :wind(Condition.all[rng.below(4)], Winding { operations: 0, variables: 0 })
   }
 }
 
 fn compare(seed: u64) -> Outcome {
   var rng = random.new(seed)
-  deck = likely_deck(edit rng)
-  start = List.filled_by(columns_used, _ => rng.below(10.pow(rng.below(12))) - 3)
+  columns = List.filled_by(4, _ => Number(rng.below(10.pow(rng.below(12))) - 3))
+  Job { deck, columns: start } = Job { deck: likely.deck(edit rng), columns }.scattered(edit rng)
   expected = by_model(deck, start, 500)
   expect by_engine(deck, start, 500, stride: 500) == expected
   expect by_engine(deck, start, 500, stride: 1 + rng.below(9)) == expected
