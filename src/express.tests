@@ -31,15 +31,22 @@ fn finish(take machine: Engine, deck: Deck, limit: TurnLimit, take printed: Text
 }
 
 // Tries one core and several. Returns the turns that the express left to the engine.
-fn compare(deck: Deck, columns: [Number], limit: TurnLimit, tuning: Tuning = Tuning {}) -> Int {
+fn compare(
+  deck: Deck,
+  columns: [Number],
+  limit: TurnLimit,
+  tuning: Tuning = Tuning {},
+  turns: Int = 0,
+) -> Int {
   var store = Store()
   for column, number in columns { _ = store.write(Column(column), number) }
-  expected = finish(Engine(store), deck, limit, "")
+  start = Engine.resume(store, 0, 0, turns)
+  expected = finish(start, deck, limit, "")
 
   var turns_left = 0
   thread_choices: List<Int?> = [none, 0, 2]
   for threads_after in thread_choices {
-    var machine = Engine(store)
+    var machine = start
     written = Stdout.out.size
     run(edit machine, deck, limit, 60, Tuning { ..tuning, threads_after })
     expect finish(machine, deck, limit, Stdout.out[written..].utf8_lossy()) == expected
@@ -97,6 +104,12 @@ test "it never passes the turn limit" {
   expect compare(deck, [0, 7], each(0..80), Tuning { stretch_cards: 1 }) < 30
 }
 
+test "it can take over late in a run, and go on until the turn counter is full" {
+  deck = script.parse("top: add | V0, V1 keep, V0\nprint | V0 keep\nbell\nwind top")
+  turns = each(1 << 31, 1 << 32, 1 << 53, max_number - 1000) - 1000
+  expect compare(deck, [0, 7], turns + 2000, Tuning { stretch_cards: 1 }, turns) < 30
+}
+
 test "a loop can empty more sets of columns than a plan has versions for" (seed: u64) {
   var text = "top: add | V0, V1 keep, V0\n"
   for column in 2..8 {
@@ -135,27 +148,30 @@ test "a run of cards can be longer than a block" {
   expect compare(deck, [0, 7], max_number, Tuning { room: 300 }) > 0
 }
 
-// Returns whether the plan has a loop for lanes.
-fn compare_likely_loop(seed: u64) -> Bool {
+// Returns how many loops the plan has for lanes.
+fn compare_loops(seed: u64, generate: fn(edit random.Rng) -> Job fails script.Mistake) -> Int {
   var rng = random.new(seed)
-  deck = script.parse(likely.single_loop(edit rng))
-  columns: List<Number> = [
-    -1 - rng.below(300),
-    any_number(edit rng, 7),
-    1,
-    any_number(edit rng, 5),
-    any_number(edit rng, 7),
-  ]
-
-  job = Job { deck, columns }.scattered(edit rng)
+  job = generate(edit rng).scattered(edit rng)
   _ = compare(job.deck, job.columns, 300_000, Tuning { stretch_cards: 1 + rng.below(900) })
-  not Plan(job.deck, Position { operations: 0, variables: 0 }, 1000).loops.is_empty()
+  Plan(job.deck, Position { operations: 0, variables: 0 }, 1000).loops.size
 }
 
-test "loops in lanes agree with the engine" (seed: u64) { _ = compare_likely_loop(seed) }
+test "loops in lanes agree with the engine" (seed: u64) {
+  _ = compare_loops(seed, likely.single_loop)
+}
 
 test "most of those loops do run in lanes" {
-  expect List.filled_by(300, seed => compare_likely_loop(u64(seed))).count(found => found) > 150
+  found = List.filled_by(300, seed => compare_loops(u64(seed), likely.single_loop))
+  expect found.count(count => count > 0) > 150
+}
+
+test "loops within loops agree with the engine" (seed: u64) {
+  _ = compare_loops(seed, likely.nested_loops)
+}
+
+test "most of those decks have several loops for lanes" {
+  found = List.filled_by(100, seed => compare_loops(u64(seed), likely.nested_loops))
+  expect found.count(count => count > 1) > 50
 }
 
 test "a loop's numbers can outgrow the lanes, or shrink into them" {

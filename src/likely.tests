@@ -2,6 +2,7 @@
 import random
 import ./cards { Column, Condition, Deck, Operation, Variable, Winding, column_count }
 import ./mill { Number }
+import ./script
 
 // A deck, and what the columns hold at its start.
 pub data Job { deck: Deck, columns: List<Number> }
@@ -82,9 +83,57 @@ fn any_operation(edit rng: random.Rng) -> Operation {
   }
 }
 
+pub fn single_loop(edit rng: random.Rng) -> Job {
+  Job { deck: script.parse(loop_script(edit rng)), columns: loop_columns(edit rng) }
+}
+
+// Such a loop inside two more, which count in V12 and V13. Each time it's entered, it may have
+// another length, another stride and other constants, and finds its leftovers kept or emptied. A
+// second loop beside it takes turns with it in the same lanes.
+pub fn nested_loops(edit rng: random.Rng) -> Job {
+  text = """
+    set {1 + rng.below(3)} | V13
+    outer: set {1 + rng.below(5)} | V12
+    middle: set {-1 - rng.below(60)} | V0
+    multiply | V0, V12 keep, V0
+    {pick(edit rng, between_loops)}
+    {loop_script(edit rng)}{pick(edit rng, ["", " keep"])}
+    {pick(edit rng, between_loops)}
+    set {1 + rng.below(30)} | V14
+    beside: {pick(edit rng, arithmetic)} | V1 keep, V14 keep, V{5 + rng.below(4)}
+    subtract | V14, V2 keep, V14
+    wind-if-nonzero beside | V14 keep
+    subtract | V12, V2 keep, V12
+    wind-if-nonzero middle | V12 keep
+    subtract | V13, V2 keep, V13
+    wind-if-nonzero outer | V13 keep
+    """
+  Job { deck: script.parse(text), columns: loop_columns(edit rng) }
+}
+
+const between_loops: List<Text> = [
+  "",
+  "bell",
+  "add | V3, V12 keep, V3",
+  "subtract | V6, V4, V4",
+  "add | V7, V8, V1",
+  "print | V3",
+  "print | V1",
+]
+
+fn loop_columns(edit rng: random.Rng) -> List<Number> {
+  [
+    -1 - rng.below(300),
+    any_number(edit rng, 7),
+    1,
+    any_number(edit rng, 5),
+    any_number(edit rng, 7),
+  ]
+}
+
 // Most of these loops can run in lanes. V0 and V1 are counters, V2 to V4 stay as they are, and V5
 // to V8 are written before they're read.
-pub fn single_loop(edit rng: random.Rng) -> Text {
+fn loop_script(edit rng: random.Rng) -> Text {
   var lines: List<Text> = [], readable: List<Int> = [0, 1, 2, 3, 4]
   for _ in 0..rng.below(8) {
     (first, second) = (any_read(edit rng, readable), any_read(edit rng, readable))

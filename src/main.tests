@@ -2,6 +2,7 @@
 import server/scenarios {
   CommandResult, read_file, read_file_bytes, run_command, start_command, write_file,
 }
+import ./model
 
 fn with_tool(scene: fn()) { scenarios.run(main, autostart: false, scene) }
 
@@ -208,6 +209,24 @@ test "a table of square roots has 9 places" with scenarios {
   with_tool(() => {
     expect run_script(roots, "--set V0=3").stdout
       .starts_with("0d 00:03:58  1.000000000\n0d 00:39:06  1.414213562\n0d 01:27:22  1.732050807\n")
+  })
+}
+
+test "a run of 20 million turns prints what the model does" with scenarios {
+  text = """
+    top: add | V0, V1 keep, V0
+    wind bottom
+    {"add | V2, V3, V4\n".repeat(1000)}
+    bottom: print 2 | V0 keep
+    wind top
+    """
+  expected = model.by_model(script.parse(text), [0, 77], 20_000_000)
+  lines = expected.log.map(
+    entry => "{report.clock(entry.turns, 30)}  {report.decimal(entry.number, 2)}\n"
+  )
+  with_tool(() => {
+    expect run_script(text, "--set V1=77 --max-turns 20000000").stdout
+      == "{lines.join("")}gave up after {report.cranking(expected.turns, 30)}\n"
   })
 }
 

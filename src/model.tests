@@ -4,18 +4,26 @@ import ./cards { Condition, Deck, Operation, Role, Variable, Winding }
 import ./engine { Engine }
 import ./likely { Job }
 import ./mill { Number }
+import ./printer { Entry }
+import ./script
 import ./store { Store }
 import ./wheel_model
 
 // What can be seen of a run. `log` has each answer and bell, with the turn that it came on.
-data Outcome { log: List<Text>, end: Text, turns: Int, columns: List<Int>, stands_at: (Int, Int) }
+pub data Outcome {
+  log: List<Entry>,
+  end: Text,
+  turns: Int,
+  columns: List<Int>,
+  stands_at: (Int, Int),
+}
 
 type Model {
   columns: List<Int>,
   operation: Int = 0,
   variable: Int = 0,
   turns: Int = 0,
-  log: List<Text> = [],
+  log: List<Entry> = [],
 }
 
 fn roles_wanted(operation: Operation) -> List<Role> {
@@ -78,7 +86,7 @@ fn Model.step(edit self, deck: Deck) -> Text? {
     :set(number) => answer = number
     :print(places) => {
       @turns += 5
-      @log.push("{@turns}: {numbers[0]} {places}")
+      @log.push(Entry { turns: @turns, number: numbers[0], places })
     }
     :wind(condition, winding) => if is_taken(condition, numbers) {
       (to, passed) =
@@ -90,7 +98,7 @@ fn Model.step(edit self, deck: Deck) -> Text? {
     }
     :bell => {
       @turns += 1
-      @log.push("{@turns}: bell")
+      @log.push(Entry { turns: @turns })
     }
     :halt => {}
   }
@@ -114,8 +122,9 @@ fn is_taken(condition: Condition, tested: [Int]) -> Bool {
   }
 }
 
-fn by_model(deck: Deck, start: [Number], limit: Int) -> Outcome {
-  var model = Model { columns: start.map(number => Int(number)) }, end: Text? = none
+pub fn by_model(deck: Deck, start: [Number], limit: Int, turns: Int = 0) -> Outcome {
+  var model = Model { columns: start.map(number => Int(number)), turns }, end: Text? = none
+  model.columns.grow_to(1000, 0)
   while end is none {
     end = if model.operation == deck.operations.size {
       if model.variable == deck.variables.size { "finished" } else { "left over" }
@@ -136,10 +145,10 @@ fn by_model(deck: Deck, start: [Number], limit: Int) -> Outcome {
 }
 
 // Pauses every `stride` turns, which must make no difference.
-fn by_engine(deck: Deck, start: [Number], limit: Int, stride: Int) -> Outcome {
+fn by_engine(deck: Deck, start: [Number], limit: Int, stride: Int, turns: Int = 0) -> Outcome {
   var store = Store()
   for column, number in start { _ = store.write(u16(column), number) }
-  var machine = Engine(store), log = List<Text>(), end = ""
+  var machine = Engine.resume(store, 0, 0, turns), log = List<Entry>(), end = ""
   while end == "" {
     event = machine.run(deck, min(machine.turns + stride, limit)) catch fault {
       end = match fault {
@@ -153,8 +162,8 @@ fn by_engine(deck: Deck, start: [Number], limit: Int, stride: Int) -> Outcome {
     }
 
     match event {
-      :answer(number, places) => log.push("{machine.turns}: {number} {places}")
-      :bell => log.push("{machine.turns}: bell")
+      :answer(number, places) => log.push(Entry { turns: machine.turns, number, places })
+      :bell => log.push(Entry { turns: machine.turns })
       :finished => end = "finished"
       :paused => if machine.turns >= limit { end = "paused" }
     }
@@ -188,4 +197,31 @@ test "the engine agrees with the model on every way to end" {
   ] {
     expect ends.any(end => end.starts_with(kind))
   }
+}
+
+const samples = embed "../decks/"
+
+test "the engine agrees with the model on each sample deck, right to its end" {
+  var longest = 0
+  for (_, text) in samples {
+    deck = script.parse(text.utf8_lossy())
+    expected = by_model(deck, [300], mill.max_number)
+    expect by_engine(deck, [300], mill.max_number, stride: 1000) == expected
+    longest = max(longest, expected.turns)
+  }
+
+  expect longest > 300_000
+}
+
+test "the engine agrees with the model on loops within loops" (seed: u64) {
+  var rng = random.new(seed)
+  Job { deck, columns } = likely.nested_loops(edit rng).scattered(edit rng)
+  expect by_engine(deck, columns, 100_000, stride: 1000) == by_model(deck, columns, 100_000)
+}
+
+test "the engine agrees with the model late in a run, until the turn counter is full" {
+  deck = script.parse("top: add | V0, V1 keep, V0\nprint | V0 keep\nbell\nwind top")
+  turns = each(1 << 16, 1 << 24, 1 << 31, 1 << 32, 1 << 53, mill.max_number - 1000) - 1000
+  limit = turns + 2000
+  expect by_engine(deck, [0, 7], limit, 1000, turns) == by_model(deck, [0, 7], limit, turns)
 }
