@@ -1,6 +1,7 @@
 // The engine, which draws cards from the two chains, and counts the turns of the crank.
 import ./cards { Column, Condition, Deck, Operation, Role, Variable, Winding }
 import ./mill { Jam, Number, Places }
+import ./rules { Line, Machine, has_role, has_roles, roles_wanted }
 import ./store { Store }
 
 pub const draw_turns = 1
@@ -44,7 +45,33 @@ pub fn Engine.resume(store: Store, operation_at: Size, variable_at: Size, turns:
 // Cranks until something happens. No card is drawn once the turns have reached the limit, but one
 // that has been drawn is finished.
 pub fn Engine.run(edit self, deck: Deck, limit: TurnLimit) -> Event fails Fault {
+  spec end = cranked(deck, (old self).machine(), limit)
+  spec is_quiet = end.lines.is_empty() and not end.is_halted
+  spec has_card = end.operation_at < deck.operations.size
+
+  // It goes by the rules, and no further than the first thing that happens.
+  claim if succeeds {
+    @machine_after(if is_quiet { none } else { result }) == end
+  }
+
+  claim (succeeds and result == :paused) == (is_quiet and has_card and end.turns >= limit)
+
+  // When the operation cards run out, it finishes only if the variable cards have too.
+  claim (fails :variables_left_over)
+    == (is_quiet and not has_card and end.variable_at < deck.variables.size)
+  claim if is_quiet and not has_card {
+    @machine() == end and (fails :variables_left_over or (succeeds and result == :finished))
+  }
+
+  // Any other fault is at a card that the rules refuse.
+  claim (fails and not fails :variables_left_over) == (is_quiet and has_card and end.turns < limit)
+  claim if fails {
+    @operation_at == end.operation_at and @variable_at == end.variable_at
+  }
+
   while @operation_at < deck.operations.size {
+    invariant cranked(deck, @machine(), limit) == end
+
     if @turns >= limit { return :paused }
     if @step(deck) is some(event) { return event }
   }
@@ -59,6 +86,18 @@ inline fn Engine.step(edit self, deck: Deck) -> Event? fails Fault {
   require @operation_at < deck.operations.size
   spec drawn = deck.operations[old @operation_at]
   spec roles = roles_wanted(drawn)
+  spec before = (old self).machine()
+
+  // It does just what the rules say of its cards, to every column, both chains and the turns.
+  claim if succeeds {
+    before.after_card(deck) == @machine_after(result) and result != :paused
+  }
+
+  claim if fails {
+    before.after_card(deck) is none and not fails :variables_left_over
+  }
+
+  claim if fails :jam(_, _, _) or fails :wound_off(_) { @machine() == before.after_reads(deck) }
 
   // It stops for being out of step exactly when it is, and then nothing has moved. The fault names
   // the first variable card that's wrong.
@@ -82,6 +121,7 @@ inline fn Engine.step(edit self, deck: Deck) -> Event? fails Fault {
     @operation_at == old @operation_at + 1 and @variable_at == old @variable_at + roles.size
   }
 
+  proof unfold before.after_card(deck)
   match deck.operations[@operation_at] {
     :work(arithmetic) => {
       first_card = @variable(deck, 0, :first)
@@ -177,22 +217,35 @@ table is_met(condition: Condition, number: Number) -> Bool {
   :negative | _ => number < 0
 }
 
-spec fn roles_wanted(operation: Operation) -> [Role] {
-  match operation {
-    :work(_) => [:first, :second, :result]
-    :set(_) => [:set]
-    :print(_) => [:print]
-    :wind(condition, _) => if condition == :always { [] } else { [:test] }
-    :bell | :halt => []
+// The engine, as rules.stet sees it.
+pub spec fn Engine.machine(self) -> Machine {
+  Machine {
+    columns: @store.columns,
+    operation_at: @operation_at,
+    variable_at: @variable_at,
+    turns: @turns,
   }
 }
 
-spec fn has_role(deck: Deck, at: Int, role: Role) -> Bool {
-  0 <= at < deck.variables.size and deck.variables[at].role == role
+// The same, with the event that its last card caused.
+pub spec fn Engine.machine_after(self, event: Event?) -> Machine {
+  match event {
+    some(:answer(number, places)) => Machine {
+      ..@machine(),
+      lines: [Line { turns: @turns, number, places }],
+    }
+    some(:bell) => Machine { ..@machine(), lines: [Line { turns: @turns }] }
+    some(:finished) => Machine { ..@machine(), is_halted: true }
+    else => @machine()
+  }
 }
 
-spec fn has_roles(deck: Deck, from: Int, roles: [Role]) -> Bool {
-  every ahead, role in roles { has_role(deck, from + ahead, role) }
+// Where the rules lead, up to the first line, halt or fault, the chain's end or the limit.
+pub spec fn cranked(deck: Deck, machine: Machine, limit: Int) -> Machine {
+  decreases limit - machine.turns
+
+  if machine.turns >= limit or machine.is_halted or not machine.lines.is_empty() { return machine }
+  if machine.after_card(deck) is some(next) { cranked(deck, next, limit) } else { machine }
 }
 
 spec fn is_first_misfit(deck: Deck, from: Int, roles: [Role], role: Role, at: Int) -> Bool {
