@@ -1,15 +1,24 @@
 // Counts the turns of a stretch, by the sums of digits that mill.stet explains. It keeps each
 // slot's sum, so only an answer's digits have to be added up. It counts in ninths of a turn, so
 // that it only has to divide when it's read.
+import ./carrying { carries_in_sum, digits_of, size_of }
 import ./mill { DigitSum, Number, digit_sum }
 import ./plan { Slot, Slots, slot_count }
 import ./store { clear_turns }
 
 pub type Meter { sums: [DigitSum; slot_count], ninths: Int = 0 }
 
+// The meter has the right sum for every slot, and has counted a whole number of turns.
+pub spec fn Meter.fits(self, slots: [Number; slot_count]) -> Bool {
+  @ninths % 9 == 0
+    and every slot in 0..slot_count { @sums[slot] == digits_of(size_of(slots[slot])) }
+}
+
 pub fn Meter.idle() -> Meter { Meter { sums: [0; slot_count] } }
 
 pub fn Meter.new(slots: [Number; slot_count]) -> Meter {
+  claim result.fits(slots) and result.turns() == 0
+
   var meter = Meter.idle()
   for slot, number in slots {
     if number != 0 { meter.sums[slot] = digit_sum(number) }
@@ -33,6 +42,15 @@ pub inline fn Meter.set(edit self, slot: Slot, number: Number) { @sums[slot] = d
 pub inline fn Meter.move(edit self, slots: Slots) { @sums[slots.result] = @sums[slots.first] }
 
 pub inline fn Meter.add(edit self, slots: Slots, first: Number, second: Number, answer: Number) {
+  claim if answer == first + second
+      and (old @sums)[slots.first] == digits_of(size_of(first))
+      and (old @sums)[slots.second] == digits_of(size_of(second)) {
+    @ninths == old @ninths + 9 * carries_in_sum(first, second)
+  }
+
+  proof carrying.sum_by_digits(first, second)
+  prove ((first ^ second) >= 0) == ((first < 0) == (second < 0)) by bits
+  prove ((first ^ answer) >= 0) == ((first < 0) == (answer < 0)) by bits
   (a, b, total) = @sums_for(slots, answer)
   if (first ^ second) >= 0 {
     @ninths += a + b - total

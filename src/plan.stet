@@ -186,7 +186,7 @@ fn cards_in_step(deck: Deck, position: Position) -> (Operation, [Variable])? {
 }
 
 // The part of the mill's turns that's the same for any numbers.
-fn fixed_turns(arithmetic: Arithmetic) -> Int {
+pub fn fixed_turns(arithmetic: Arithmetic) -> Int {
   match arithmetic {
     :add | :subtract => 1
     :multiply(places) | :divide(places) => places

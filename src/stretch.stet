@@ -1,12 +1,14 @@
 // Follows a plan for a stretch of many cards. A stretch is all or nothing: if the mill jams in it,
 // it's thrown away, and the engine goes over those cards again to say what happened.
 import ./cards { Column, column_count }
+import ./carrying { size_of, ten_to_the }
 import ./engine { Engine }
 import ./lanes { Lanes }
 import ./meter { Meter }
-import ./mill { Number, Places }
-import ./plan { Plan, Slot, slot_count }
+import ./mill { Arithmetic, Number, Places, exact_turns, max_number }
+import ./plan { Plan, Slot, Slots, fixed_turns, slot_count }
 import ./printer { Entry }
+import ./rules { fitting_answer }
 import ./store { Store }
 
 // Where a run stands between stretches. `at` is a step that a jump leads to.
@@ -85,39 +87,24 @@ inline fn State.follow(
     at += 1
     jump = match step {
       :add(slots) => {
-        (first, second) = (@slots[slots.first], @slots[slots.second])
-        answer = try Number.of(first + second)
-        @write(slots.result, slots.was, answer, edit meter, counts)
-        if counts { meter.add(slots, first, second, answer) }
-        continue
+        if @work(:add, slots, edit meter, counts) { continue }
+        return none
       }
       :subtract(slots) => {
-        (first, second) = (@slots[slots.first], @slots[slots.second])
-        answer = try Number.of(first - second)
-        @write(slots.result, slots.was, answer, edit meter, counts)
-        if counts { meter.add(slots, first, -second, answer) }
-        continue
+        if @work(:subtract, slots, edit meter, counts) { continue }
+        return none
       }
       :multiply(slots, places) => {
-        (answer, dropped) = try product(@slots[slots.first], @slots[slots.second], places)
-        @write(slots.result, slots.was, answer, edit meter, counts)
-        if counts { meter.multiply(slots, answer, dropped) }
-        continue
+        if @work(:multiply(places), slots, edit meter, counts) { continue }
+        return none
       }
       :divide(slots, places) => {
-        unit = mill.powers_of_ten[places]
-        (answer, left_over) = try scale(@slots[slots.first], unit, @slots[slots.second])
-        @write(slots.result, slots.was, answer, edit meter, counts)
-        if counts { meter.divide(slots, answer, left_over) }
-        continue
+        if @work(:divide(places), slots, edit meter, counts) { continue }
+        return none
       }
       :remainder(slots) => {
-        (first, second) = (@slots[slots.first], @slots[slots.second])
-        if second == 0 { return none }
-        answer = first % second
-        @write(slots.result, slots.was, answer, edit meter, counts)
-        if counts { meter.remainder(slots, first / second, answer) }
-        continue
+        if @work(:remainder, slots, edit meter, counts) { continue }
+        return none
       }
       :move(slots) => {
         @write(slots.result, slots.was, @slots[slots.first], edit meter, counts)
@@ -176,6 +163,68 @@ inline fn State.follow(
   }
 }
 
+// Returns false if the mill jams. Each caller names its arithmetic, so the match is compiled away.
+inline fn State.work(
+  edit self,
+  arithmetic: Arithmetic,
+  slots: Slots,
+  edit meter: Meter,
+  counts: Bool,
+) -> Bool {
+  spec before = old @slots
+  spec exact = fitting_answer(arithmetic, before[slots.first], before[slots.second])
+
+  // The answer is exact, and it jams only where the rules have no answer.
+  claim result == (exact is not none)
+  claim if exact is some(answer) { @slots == before.with_item_at(slots.result, answer) }
+
+  // Every carry costs a turn. The plan has charged for the part that's the same for any numbers.
+  claim if result and counts and (old meter).fits(before) {
+    meter.fits(@slots)
+      and meter.turns()
+        == (old meter).turns()
+          + exact_turns(arithmetic, before[slots.first], before[slots.second])
+          - fixed_turns(arithmetic)
+          + Int(before[slots.was] != 0)
+  }
+
+  (first, second) = (@slots[slots.first], @slots[slots.second])
+  match arithmetic {
+    :add => {
+      answer = Number.of(first + second) else return false
+      @write(slots.result, slots.was, answer, edit meter, counts)
+      if counts { meter.add(slots, first, second, answer) }
+    }
+    :subtract => {
+      answer = Number.of(first - second) else return false
+      @write(slots.result, slots.was, answer, edit meter, counts)
+      if counts { meter.add(slots, first, -second, answer) }
+    }
+    :multiply(places) => {
+      (answer, dropped) = product(first, second, places) else return false
+      proof carrying.product_by_digits(first, second, places)
+      @write(slots.result, slots.was, answer, edit meter, counts)
+      if counts { meter.multiply(slots, answer, dropped) }
+    }
+    :divide(places) => {
+      proof mill.is_power_of_ten(places)
+      (answer, left_over) = scale(first, mill.powers_of_ten[places], second) else return false
+      proof carrying.quotient_by_digits(first, second, places)
+      @write(slots.result, slots.was, answer, edit meter, counts)
+      if counts { meter.divide(slots, answer, left_over) }
+    }
+    :remainder => {
+      if second == 0 { return false }
+      answer = first % second
+      proof carrying.quotient_by_digits(first, second, 0)
+      @write(slots.result, slots.was, answer, edit meter, counts)
+      if counts { meter.remainder(slots, first / second, answer) }
+    }
+  }
+
+  true
+}
+
 inline fn State.write(
   edit self,
   column: Column,
@@ -190,20 +239,35 @@ inline fn State.write(
 
 // Returns the product, and the digits that were dropped from it.
 inline fn product(first: Number, second: Number, places: Places) -> (Number, Number)? {
+  claim is_scaled(result, first * second, ten_to_the(places))
+
+  proof mill.is_power_of_ten(places)
   if places == 0 { return (try Number.of(try first.checked_mul(second)), 0) }
   scale(first, second, mill.powers_of_ten[places])
 }
 
 // Returns `number * up / down` and the size of what's left over, or none if there's no such Number.
 inline fn scale(number: Int, up: Int, down: Int) -> (Number, Number)? {
+  claim is_scaled(result, number * up, down)
+
+  prove ((number ^ up ^ down) < 0) == (((number < 0) != (up < 0)) != (down < 0)) by bits
+  proof if down != 0 { carrying.signs_leave_sizes_alone(number, up, down) }
   if number >= 0 and up >= 0 and down >= 0 { return scale_sizes(u64(number), u64(up), u64(down)) }
   (size, left_over) = try scale_sizes(u64(number.abs()), u64(up.abs()), u64(down.abs()))
   (if (number ^ up ^ down) < 0 { -size } else { size }, left_over)
 }
 
 inline fn scale_sizes(number: u64, up: u64, down: u64) -> (Number, Number)? {
+  claim is_scaled(result, Int(number) * Int(up), down)
+
   (high, low) = (number.mul_high(up), number *% up)
+  prove high * (1 << 64) + low == number * up
   if high >= down { return none }
   (quotient, left_over) = high.div_wide(low, down)
   (try Number.of(quotient), Number(left_over))
+}
+
+spec fn is_scaled(scaled: (Number, Number)?, whole: Int, down: Int) -> Bool {
+  if down == 0 or size_of(whole / down) > max_number { return scaled is none }
+  scaled is some((answer, rest)) and answer == whole / down and rest == size_of(whole % down)
 }
