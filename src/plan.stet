@@ -8,9 +8,12 @@
 //
 // A plan has no step for a halt or for a fault of the chains. It leaves those to the engine.
 import ./cards { Column, Condition, Deck, Operation, Variable, Winding, column_count }
+import ./carrying
 import ./engine { bell_turns, draw_turns, print_turns }
 import ./loops { Loop }
+import ./meaning { Live, Note, is_faithful, is_faithful_on }
 import ./mill { Arithmetic, Number, Places }
+import ./rules { has_roles, roles_wanted }
 import ./store { read_turns, restore_turns, write_turns }
 
 // A slot is a column, or the one after them, which is always zero.
@@ -98,7 +101,7 @@ type Draft {
 }
 
 // How far the translation of a block has got.
-data Cursor { position: Position, emptied: ColumnSet, cards: u32 = 0, turns: Int = 0 }
+pub data Cursor { position: Position, emptied: ColumnSet, cards: u32 = 0, turns: Int = 0 }
 
 fn Draft.translate(edit self, deck: Deck, block: Size) {
   var cursor = Cursor { position: @blocks[block].position, emptied: @blocks[block].emptied }
@@ -109,9 +112,9 @@ fn Draft.translate(edit self, deck: Deck, block: Size) {
     return
   }
 
-  loop {
-    if @draw(deck, edit cursor) is some(jump) {
-      @steps.push(:jump(jump))
+  while @draw(deck, edit cursor) {
+    if cursor.cards >= max_block_cards or @versions.has(cursor.position) {
+      @steps.push(:jump(cursor.jump(@block_at(cursor))))
       return
     }
   }
@@ -137,48 +140,103 @@ fn Draft.link(edit self) {
   }
 }
 
-// Translates one operation card. If the block ends with it, returns the way out.
-fn Draft.draw(edit self, deck: Deck, edit cursor: Cursor) -> Jump? {
-  (operation, group) = cards_in_step(deck, cursor.position) else return @exit_at(cursor)
+// Translates one operation card. Returns false if the block ends with it.
+fn Draft.draw(edit self, deck: Deck, edit cursor: Cursor) -> Bool {
+  (operation, group) = cards_in_step(deck, cursor.position) else {
+    @steps.push(:jump(@exit_at(cursor)))
+    return false
+  }
+
   before = copy cursor
-  cursor.advance(group.size)
-  match operation {
-    :work(arithmetic) => {
-      first = cursor.read(group[0])
-      second = cursor.read(group[1])
-      slots = Slots { first, second, result: group[2].column, was: cursor.write(group[2]) }
-      cursor.turns += fixed_turns(arithmetic)
-      @steps.push(work_step(arithmetic, slots))
-    }
-    :set(number) => @steps.push(:set(group[0].column, cursor.write(group[0]), number))
-    :print(places) => {
-      slot = cursor.read(group[0])
-      cursor.turns += print_turns
-      @steps.push(:print(slot, places, cursor.turns))
-    }
-    :bell => {
-      cursor.turns += bell_turns
-      @steps.push(:bell(cursor.turns))
-    }
-    :halt => return @exit_at(before)
+  step = match operation {
+    :halt => Step.jump(@exit_at(before))
     :wind(condition, winding) => {
-      slot = if group.first() is some(card) { cursor.read(card) } else { zero_slot }
-      jump = @wind(deck, cursor, winding) else @exit_at(before)
-      @steps.push(match condition {
-        :always => return jump
-        :zero => :jump_if_zero(slot, jump)
-        :nonzero => :jump_if_nonzero(slot, jump)
-        :negative => :jump_if_negative(slot, jump)
-      })
+      slot = cursor.test(group)
+      jump = if cursor.wound(deck, winding) is some(to) {
+        to.jump(@block_at(to))
+      } else {
+        @exit_at(before)
+      }
+
+      branch_step(condition, slot, jump)
+    }
+    else => cursor.translate(proof_only(deck), operation, group)
+  }
+
+  @steps.push(step)
+  step is not :jump(_)
+}
+
+// Translates a card that goes straight on to the next.
+fn Cursor.translate(
+  edit self,
+  deck: ProofOnly<Deck>,
+  operation: Operation,
+  group: [Variable],
+) -> Step {
+  proved require are_next(deck, @position, operation, group)
+  claim is_faithful(deck, result, Note { before: old self, after: self, landing: self }) by {
+    prove every live: Live {
+      is_faithful_on(deck, result, Note { before: old self, after: self, landing: self }, live)
+    } by {
+      unfold live.machine(old self).after_card(deck)
+      rules.one_card_leads(deck, live.machine(old self))
+      prove if live.after(result) is some(next) {
+        live.machine(old self).after_card(deck) == next.machine(self)
+      }
     }
   }
 
-  if cursor.cards < max_block_cards and not @versions.has(cursor.position) { return none }
-  cursor.jump(@block_at(cursor))
+  @advance(group.size)
+  match operation {
+    :work(arithmetic) => {
+      first = @read(group[0])
+      second = @read(group[1])
+      slots = Slots { first, second, result: group[2].column, was: @write(group[2]) }
+      @turns += fixed_turns(arithmetic)
+      work_step(arithmetic, slots)
+    }
+    :set(number) => :set(group[0].column, @write(group[0]), number)
+    :print(places) => {
+      slot = @read(group[0])
+      @turns += print_turns
+      :print(slot, places, @turns)
+    }
+    :bell => {
+      @turns += bell_turns
+      :bell(@turns)
+    }
+    :wind(_, _) | :halt => panic("the caller deals with these")
+  }
+}
+
+fn branch_step(condition: Condition, slot: Slot, jump: Jump) -> Step {
+  match condition {
+    :always => :jump(jump)
+    :zero => :jump_if_zero(slot, jump)
+    :nonzero => :jump_if_nonzero(slot, jump)
+    :negative => :jump_if_negative(slot, jump)
+  }
+}
+
+// Moves past a branch, and returns the slot that it tests.
+fn Cursor.test(edit self, group: [Variable]) -> Slot {
+  @advance(group.size)
+  if group.first() is some(card) { @read(card) } else { zero_slot }
+}
+
+// These cards come next on the two chains, and are in step.
+spec fn are_next(deck: Deck, position: Position, operation: Operation, group: [Variable]) -> Bool {
+  deck.operations.get(position.operations) == operation
+    and has_roles(deck, position.variables, roles_wanted(operation))
+    and group.size == roles_wanted(operation).size
+    and every ahead, card in group { deck.variables.get(position.variables + ahead) == card }
 }
 
 // Returns none at the end of the operation chain, or if the chains are out of step.
 fn cards_in_step(deck: Deck, position: Position) -> (Operation, [Variable])? {
+  claim if result is some((next, its_cards)) { are_next(deck, position, next, its_cards) }
+
   operation = try deck.operations.get(position.operations)
   roles = cards.roles_for(operation)
   group = deck.variables[position.variables..].first_items(roles.size)
@@ -195,6 +253,11 @@ pub fn fixed_turns(arithmetic: Arithmetic) -> Int {
 }
 
 fn work_step(arithmetic: Arithmetic, slots: Slots) -> Step {
+  claim every live: Live { live.after(result) == live.work(arithmetic, slots) } by {
+    carrying.sum_by_digits(live.slots[slots.first], 0)
+    carrying.sum_by_digits(0, live.slots[slots.second])
+  }
+
   match arithmetic {
     :add | :subtract if slots.second == zero_slot => :move(slots)
     :add if slots.first == zero_slot =>
@@ -208,19 +271,17 @@ fn work_step(arithmetic: Arithmetic, slots: Slots) -> Step {
 }
 
 // Returns none if a chain would be wound past one of its ends.
-fn Draft.wind(edit self, deck: Deck, cursor: Cursor, winding: Winding) -> Jump? {
-  operations = cursor.position.operations + winding.operations
-  variables = cursor.position.variables + winding.variables
+fn Cursor.wound(self, deck: Deck, winding: Winding) -> Cursor? {
+  operations = @position.operations + winding.operations
+  variables = @position.variables + winding.variables
   if not 0 <= operations <= deck.operations.size { return none }
   if not 0 <= variables <= deck.variables.size { return none }
 
-  wound = Cursor {
-    ..cursor,
+  Cursor {
+    ..self,
     position: Position { operations, variables },
-    turns: cursor.turns + Int(winding.operations).abs() + Int(winding.variables).abs(),
+    turns: @turns + Int(winding.operations).abs() + Int(winding.variables).abs(),
   }
-
-  wound.jump(@block_at(wound))
 }
 
 // Finds the block that starts at the cursor, or adds one to be translated later.
@@ -258,6 +319,11 @@ fn Cursor.slot_of(self, column: Column) -> Slot {
 }
 
 fn Cursor.read(edit self, card: Variable) -> Slot {
+  claim every live: Live {
+    live.slots[result] == live.machine(old self).number(card)
+      and live.machine(self) == live.machine(old self).read(card)
+  }
+
   slot = @slot_of(card.column)
   @turns += read_turns
   if card.keeps { @turns += restore_turns } else { @emptied.add(card.column) }
@@ -276,8 +342,19 @@ fn Cursor.write(edit self, card: Variable) -> Slot {
 pub type ColumnSet { words: [u64; 16] = [0; 16] }
 
 pub fn ColumnSet.has(self, column: Column) -> Bool { @words[column / 64] & bit(column) != 0 }
-fn ColumnSet.add(edit self, column: Column) { @words[column / 64] |= bit(column) }
-fn ColumnSet.remove(edit self, column: Column) { @words[column / 64] &= ~bit(column) }
+
+fn ColumnSet.add(edit self, column: Column) {
+  claim every other: Column { @has(other) == (other == column or (old self).has(other)) }
+
+  @words[column / 64] |= bit(column)
+}
+
+fn ColumnSet.remove(edit self, column: Column) {
+  claim every other: Column { @has(other) == (other != column and (old self).has(other)) }
+
+  @words[column / 64] &= ~bit(column)
+}
+
 fn ColumnSet.is_empty(self) -> Bool { self == ColumnSet {} }
 
 fn ColumnSet.list(self) -> List<Column> {

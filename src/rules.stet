@@ -130,3 +130,7 @@ pub spec fn has_role(deck: Deck, at: Int, role: Role) -> Bool {
 pub spec fn has_roles(deck: Deck, from: Int, roles: [Role]) -> Bool {
   every ahead, role in roles { has_role(deck, from + ahead, role) }
 }
+
+pub proof fn one_card_leads(deck: Deck, from: Machine) {
+  claim if from.after_card(deck) is some(next) { from.leads_to(deck, next) }
+}
