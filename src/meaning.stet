@@ -13,6 +13,30 @@ pub spec data Live { slots: List<Number>, turns: Int, lines: List<Line> }
 // Where the cards stand before a step, after it, and after its jump.
 pub data Note { before: Cursor, after: Cursor, landing: Cursor }
 
+pub spec fn Note.between(before: Cursor, after: Cursor) -> Note {
+  Note { before, after, landing: after.restarted() }
+}
+
+pub spec fn Note.at(cursor: Cursor) -> Note { Note.between(cursor, cursor) }
+
+// Each step is faithful to its note, and starts where the one before it left off.
+pub spec fn are_faithful(deck: Deck, steps: [Step], notes: [Note]) -> Bool {
+  notes.size == steps.size
+    and (every at, step in steps { is_faithful(deck, step, notes[at]) })
+    and every at in 1..steps.size {
+      can_follow(steps[at - 1], notes[at - 1], steps[at], notes[at])
+    }
+}
+
+spec fn can_follow(step: Step, note: Note, next: Step, next_note: Note) -> Bool {
+  match step {
+    :jump(_) | :leave => true
+    :enter_loop =>
+      next is :repeat(_) and next_note.before == note.before and next_note.after == note.before
+    else => next is not :leave and next_note.before == note.after
+  }
+}
+
 // Whatever the numbers, unless it jams, the step goes just where the rules lead.
 pub spec fn is_faithful(deck: Deck, step: Step, note: Note) -> Bool {
   opaque
@@ -97,3 +121,44 @@ spec fn Live.show(self, turns: Int, number: Int, places: Places?) -> Live {
 }
 
 pub spec fn Live.charge(self, turns: Int) -> Live { Live { ..self, turns: @turns + turns } }
+
+pub proof fn idle_step_is_faithful(deck: Deck, step: Step, cursor: Cursor) {
+  require step is :enter_loop | :repeat(_) | :leave
+  claim is_faithful(deck, step, Note.at(cursor))
+}
+
+pub proof fn plain_jump_is_faithful(deck: Deck, step: Step, cursor: Cursor) {
+  require step is :jump(jump) and jump.turns == cursor.turns
+  claim is_faithful(deck, step, Note.at(cursor))
+}
+
+pub proof fn emptying_is_faithful(deck: Deck, column: Column, before: Cursor, after: Cursor) {
+  require before.emptied.has(column) and after == Cursor { ..before, emptied: after.emptied }
+  require every other: Column {
+    after.emptied.has(other) == (other != column and before.emptied.has(other))
+  }
+
+  claim is_faithful(deck, :empty(column), Note.between(before, after))
+
+  prove every live: Live {
+    is_faithful_on(deck, :empty(column), Note.between(before, after), live)
+  } by {
+    prove columns_of(live.slots.with_item_at(column, 0), after.emptied)
+      == columns_of(live.slots, before.emptied)
+  }
+}
+
+// A step's note says where its jump lands, so the jump itself can be pointed anywhere.
+pub proof fn target_is_no_matter(deck: Deck, step: Step, linked: Step, note: Note) {
+  require is_faithful(deck, step, note)
+  require every live: Live {
+    live.after(linked) == live.after(step)
+      and live.jump_taken(linked)?.turns == live.jump_taken(step)?.turns
+  }
+
+  claim is_faithful(deck, linked, note)
+
+  prove every live: Live { is_faithful_on(deck, linked, note, live) } by {
+    prove is_faithful_on(deck, step, note, live)
+  }
+}
