@@ -29,8 +29,6 @@ fn number_the_lanes() -> Floats {
 // may hold anything.
 data Batch {
   numbers: Floats = [0.0; width],
-  digit_sums: Floats = [0.0; width],
-  carries: Floats = [0.0; width],  // The `carries_up_to` each number.
   bounds: Bounds = Bounds { low: 0, high: 0 },
   _padding: [Int; 6] = [0; 6],  // Fills a cache line, so that no vector straddles two.
 }
@@ -40,9 +38,22 @@ data Bounds { low: Small, high: Small }
 // Room for the rows of any loop in a plan.
 pub type Lanes { rows: List<Batch> }
 
-pub fn Lanes.new(all: [Loop]) -> Lanes {
-  Lanes { rows: List.filled(all.map(found => found.row_count).max() else 0, Batch {}) }
+pub fn Lanes.new(all: [Loop]) -> Lanes { Lanes { rows: List.filled(most_rows(all), Batch {}) } }
+
+// What the turns of a row are worked out from.
+data Digits {
+  sums: Floats = [0.0; width],
+  carries: Floats = [0.0; width],  // The `carries_up_to` each number.
 }
+
+// This is kept apart from the Lanes, so that counting can be proved not to change any number.
+pub type Tally { rows: List<Digits> }
+
+pub fn Tally.new(all: [Loop]) -> Tally { Tally { rows: List.filled(most_rows(all), Digits {}) } }
+
+pub inline fn Tally.idle() -> Tally { Tally { rows: [] } }
+
+fn most_rows(all: [Loop]) -> Size { all.map(found => found.row_count).max() else 0 }
 
 // Makes whole passes until it has made `wanted` or more, or the next would leave the loop or jam,
 // or a number might be too large for a lane. Returns how many it made.
@@ -52,39 +63,103 @@ pub simd fn Lanes.run(
   edit slots: [Number; slot_count],
   wanted: Int,
   edit meter: Meter,
-  counts: Bool,
+  edit tally: Tally,
+) -> Int {
+  claim if (old self).scouted(found, old slots, wanted) returns end {
+    identical(end, (self, slots, result))
+  }
+
+  simd512.enable()
+  if not fill_constants(edit @rows, found, slots) { return 0 }
+  tally.note_constants(@rows, found)
+
+  var passes = 0
+  spec var batches = 0
+  while passes < wanted {
+    invariant batches >= 0
+    invariant if (old self).scouted(found, old slots, wanted) returns _ {
+      identical(self, Lanes.scout.given(old self, found, old slots, wanted).after(batches).self)
+        and slots == Lanes.scout.given(old self, found, old slots, wanted).after(batches).slots
+        and passes == Lanes.scout.given(old self, found, old slots, wanted).after(batches).passes
+    }
+
+    spec batches += 1
+    made = run_batch(edit @rows, found, slots) else break
+    if made == 0 { break }
+    passes += made
+    charge(edit meter, @rows, edit tally.rows, found, slots, made)
+    keep_results(edit slots, @rows, found, made)
+    if made < width { break }
+  }
+
+  note_results(edit meter, found, slots)
+  passes
+}
+
+// Makes the same passes, without counting their turns.
+pub simd fn Lanes.scout(
+  edit self,
+  found: Loop,
+  edit slots: [Number; slot_count],
+  wanted: Int,
 ) -> Int {
   simd512.enable()
-  edit rows = @rows[..]
+  if not fill_constants(edit @rows, found, slots) { return 0 }
+
+  var passes = 0
+  while passes < wanted {
+    made = run_batch(edit @rows, found, slots) else break
+    if made == 0 { break }
+    passes += made
+    keep_results(edit slots, @rows, found, made)
+    if made < width { break }
+  }
+
+  passes
+}
+
+// What `scout` leaves and returns, for claims to name.
+pub fn Lanes.scouted(
+  take self,
+  found: Loop,
+  take slots: [Number; slot_count],
+  wanted: Int,
+) -> (Lanes, [Number; slot_count], Int) {
+  passes = @scout(found, edit slots, wanted)
+  (self, slots, passes)
+}
+
+// Returns false if one of them is too large for a lane.
+simd fn fill_constants(edit rows: [Batch], found: Loop, slots: [Number; slot_count]) -> Bool {
+  simd512.enable()
   for (row, constant) in found.constants {
     number = match constant {
       :slot(slot) => slots[slot]
       :number(number) => number
     }
 
-    rows[row].fill(Small.of(number) else return 0)
-    if counts { rows[row].fill_digit_sums() }
+    rows[row].fill(Small.of(number) else return false)
   }
 
-  var passes = 0
-  while passes < wanted {
-    made = run_batch(edit rows, found, slots) else break
-    if made == 0 { break }
-    passes += made
-    if counts { charge(edit meter, edit rows, found, slots, made) }
-    for (column, row) in found.results { slots[column] = whole(rows[row].numbers[made - 1]) }
-    if made < width { break }
-  }
+  true
+}
 
-  if counts {
-    for (column, _) in found.results { meter.set(column, slots[column]) }
-  }
+inline fn Tally.note_constants(edit self, rows: [Batch], found: Loop) {
+  for (row, _) in found.constants { @rows[row].fill(rows[row].bounds.low) }
+}
 
-  passes
+// Leaves the slots as the last of a batch's passes would.
+fn keep_results(edit slots: [Number; slot_count], rows: [Batch], found: Loop, passes: Int) {
+  for (column, row) in found.results { slots[column] = whole(rows[row].numbers[passes - 1]) }
+}
+
+inline fn note_results(edit meter: Meter, found: Loop, slots: [Number; slot_count]) {
+  for (column, _) in found.results { meter.set(column, slots[column]) }
 }
 
 // Returns the passes that come before the loop stops, or none if a number might be too large.
-inline fn run_batch(edit rows: [Batch], found: Loop, slots: [Number; slot_count]) -> Int? {
+simd fn run_batch(edit rows: [Batch], found: Loop, slots: [Number; slot_count]) -> Int? {
+  simd512.enable()
   for counter in found.counters {
     start = try Small.of(slots[counter.slot])
     stride = rows[counter.stride].bounds.low * if counter.is_falling { -1 } else { 1 }
@@ -152,12 +227,13 @@ inline fn divide(edit rows: [Batch], at: Rows, left_over: Size) {
 // Charges for a batch's first passes. The slots are as they were before it.
 inline fn charge(
   edit meter: Meter,
-  edit rows: [Batch],
+  rows: [Batch],
+  edit digits: [Digits],
   found: Loop,
   slots: [Number; slot_count],
   passes: Int,
 ) {
-  meter.charge(passes * found.back.turns + mill_turns(edit rows, found, passes))
+  meter.charge(passes * found.back.turns + mill_turns(rows, edit digits, found, passes))
 
   // Each pass was charged for clearing its own leftovers, in place of those of the one before.
   for (column, row) in found.leftovers {
@@ -167,30 +243,30 @@ inline fn charge(
 }
 
 // The turns of a batch's first passes that depend on their numbers.
-inline fn mill_turns(edit rows: [Batch], found: Loop, passes: Int) -> Int {
-  for row in found.varying { rows[row].sum_digits() }
+inline fn mill_turns(rows: [Batch], edit digits: [Digits], found: Loop, passes: Int) -> Int {
+  for row in found.varying { digits[row].add_up(rows[row]) }
 
   var ninths: Floats = [0.0; width]
   for step in found.steps {
     match step {
       :add(at) | :subtract(at) => {
         // Whatever the signs, the largest of the three numbers is the sum of the other two.
-        (a, b, c) = (rows[at.first].carries, rows[at.second].carries, rows[at.result].carries)
+        (a, b, c) = (digits[at.first].carries, digits[at.second].carries, digits[at.result].carries)
         for k in 0..width {
           carries = larger(larger(a[k], b[k]), c[k]).mul_add(2.0, -(a[k] + b[k] + c[k]))
           ninths[k] = carries.mul_add(9.0, ninths[k])
         }
       }
       :multiply(at) => {
-        (a, additions) = (rows[at.first].digit_sums, rows[at.second].digit_sums)
-        total = rows[at.result].digit_sums
+        (a, additions) = (digits[at.first].sums, digits[at.second].sums)
+        total = digits[at.result].sums
         for k in 0..width {
           ninths[k] = additions[k].mul_add(9.0 + a[k], ninths[k] - total[k])
         }
       }
       :divide(at, left_over) => {
-        (a, b) = (rows[at.first].digit_sums, rows[at.second].digit_sums)
-        (subtractions, rest) = (rows[at.result].digit_sums, rows[left_over].digit_sums)
+        (a, b) = (digits[at.first].sums, digits[at.second].sums)
+        (subtractions, rest) = (digits[at.result].sums, digits[left_over].sums)
         for k in 0..width {
           ninths[k] = subtractions[k].mul_add(9.0 + b[k], ninths[k] + rest[k] - a[k])
         }
@@ -240,26 +316,25 @@ inline fn Batch.fill(edit self, number: Small) {
   @put([F32(number); width], Bounds { low: number, high: number })
 }
 
-// For a row that has just been filled with one number.
-inline fn Batch.fill_digit_sums(edit self) {
-  sum = mill.digit_sum(@bounds.low)
-  (sum_lane, carries_lane) = (F32(sum), F32((@bounds.size() - sum) / 9))
+inline fn Digits.fill(edit self, number: Small) {
+  sum = mill.digit_sum(number)
+  (sum_lane, carries_lane) = (F32(sum), F32((number.abs() - sum) / 9))
   for k in 0..width {
-    @digit_sums[k] = sum_lane
+    @sums[k] = sum_lane
     @carries[k] = carries_lane
   }
 }
 
-inline fn Batch.sum_digits(edit self) {
-  if @bounds.size() < 10_000 { @sum_digits_of(4) } else { @sum_digits_of(7) }
+inline fn Digits.add_up(edit self, row: Batch) {
+  if row.bounds.size() < 10_000 { @add_up_to(row, 4) } else { @add_up_to(row, 7) }
 }
 
-inline fn Batch.sum_digits_of(edit self, digits: Int) {
+inline fn Digits.add_up_to(edit self, row: Batch, digits: Int) {
   for k in 0..width {
-    size = @numbers[k].abs()
+    size = row.numbers[k].abs()
     carries = carries_up_to(size, digits)
     @carries[k] = carries
-    @digit_sums[k] = carries.mul_add(-9.0, size)
+    @sums[k] = carries.mul_add(-9.0, size)
   }
 }
 

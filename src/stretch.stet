@@ -3,10 +3,10 @@
 import ./cards { Column, column_count }
 import ./carrying { size_of, ten_to_the }
 import ./engine { Engine }
-import ./lanes { Lanes }
+import ./lanes { Lanes, Tally }
 import ./meter { Meter }
 import ./mill { Arithmetic, Number, Places, exact_turns, max_number }
-import ./plan { Plan, Slot, Slots, fixed_turns, slot_count }
+import ./plan { Jump, Plan, Slot, Slots, fixed_turns, slot_count }
 import ./printer { Entry }
 import ./rules { fitting_answer }
 import ./store { Store }
@@ -54,113 +54,186 @@ pub simd fn State.stretch(
   cards: Int,
   take entries: List<Entry>,
 ) -> Stretch? {
-  var meter = Meter(@slots)
+  spec start = old self
+
+  // It stops where the scout does, with the same numbers, or else they both jam.
+  claim if start.scouted(plan, cards) returns end { result?.end == end }
+
   entries.clear()
   entries.reserve(cards / line_cards)
-  @at = try @follow(plan, cards, edit meter, edit entries, counts: true)
+  var meter = Meter(@slots), tally = Tally(plan.loops)
+  var walk = Walk { at: @at, cards_left: cards }, side_by_side = Lanes(plan.loops)
+  spec var steps = 0
+  while walk.headway == :going {
+    invariant steps >= 0
+    invariant if start.scouted(plan, cards) returns _ {
+      self == State.scout.given(start, plan, cards).after(steps).self
+        and walk == State.scout.given(start, plan, cards).after(steps).walk
+        and identical(side_by_side, State.scout.given(start, plan, cards).after(steps).side_by_side)
+    }
+
+    @count_step(plan, edit walk, edit side_by_side, edit meter, edit tally, edit entries)
+    spec steps += 1
+  }
+
+  if walk.headway == :jammed { return none }
+  @at = walk.at
   Stretch { end: self, turns: meter.turns(), entries }
 }
 
 // Goes to where `stretch` would end, without counting turns, which is several times as fast.
 // Returns false if the mill jams.
 pub simd fn State.scout(edit self, plan: Plan, cards: Int) -> Bool {
-  var meter = Meter.idle(), entries = List<Entry>()
-  @at = @follow(plan, cards, edit meter, edit entries, counts: false) else return false
-  true
+  var walk = Walk { at: @at, cards_left: cards }, side_by_side = Lanes(plan.loops)
+  while walk.headway == :going { @scout_step(plan, edit walk, edit side_by_side) }
+  @at = walk.at
+  walk.headway == :arrived
 }
 
-// Returns the step that it got to. Unless it `counts`, it leaves the meter and the entries alone.
-// Where it stops must never depend on `counts`, since each stretch starts where the scout stopped.
-inline fn State.follow(
+// This and `scouted_step` give claims a name for what the scout does.
+fn State.scouted(take self, plan: Plan, cards: Int) -> State? {
+  if @scout(plan, cards) { self } else { none }
+}
+
+fn State.scouted_step(
+  take self,
+  plan: Plan,
+  take walk: Walk,
+  take side_by_side: Lanes,
+) -> (State, Walk, Lanes) {
+  @scout_step(plan, edit walk, edit side_by_side)
+  (self, walk, side_by_side)
+}
+
+// How far a stretch has got. A loop goes into lanes after `wait` more passes.
+data Walk {
+  at: Size,
+  cards_left: Int,
+  patience: Int = passes_before_lanes,
+  wait: Int = passes_before_lanes,
+  headway: Headway = :going,
+}
+
+type Headway = going | arrived | jammed
+
+inline fn State.scout_step(edit self, plan: Plan, edit walk: Walk, edit side_by_side: Lanes) {
+  var meter = Meter.idle(), tally = Tally.idle(), entries = List<Entry>()
+  @take_step(
+    plan,
+    edit walk,
+    edit side_by_side,
+    edit meter,
+    edit tally,
+    edit entries,
+    counts: false,
+  )
+}
+
+inline fn State.count_step(
   edit self,
   plan: Plan,
-  cards: Int,
+  edit walk: Walk,
+  edit side_by_side: Lanes,
   edit meter: Meter,
+  edit tally: Tally,
+  edit entries: List<Entry>,
+) {
+  claim if (old self).scouted_step(plan, old walk, old side_by_side) returns end {
+    identical(end, (self, walk, side_by_side))
+  }
+
+  @take_step(plan, edit walk, edit side_by_side, edit meter, edit tally, edit entries, counts: true)
+}
+
+// Unless it `counts`, it leaves the meter, the tally and the entries alone.
+inline fn State.take_step(
+  edit self,
+  plan: Plan,
+  edit walk: Walk,
+  edit side_by_side: Lanes,
+  edit meter: Meter,
+  edit tally: Tally,
   edit entries: List<Entry>,
   counts: Bool,
-) -> Size? {
-  steps = plan.steps[..]
-  var at = @at, cards_left = cards
-  var side_by_side = Lanes(plan.loops), patience = passes_before_lanes, wait = passes_before_lanes
-  loop {
-    step = steps[at]
-    at += 1
-    jump = match step {
-      :add(slots) => {
-        if @work(:add, slots, edit meter, counts) { continue }
-        return none
-      }
-      :subtract(slots) => {
-        if @work(:subtract, slots, edit meter, counts) { continue }
-        return none
-      }
-      :multiply(slots, places) => {
-        if @work(:multiply(places), slots, edit meter, counts) { continue }
-        return none
-      }
-      :divide(slots, places) => {
-        if @work(:divide(places), slots, edit meter, counts) { continue }
-        return none
-      }
-      :remainder(slots) => {
-        if @work(:remainder, slots, edit meter, counts) { continue }
-        return none
-      }
-      :move(slots) => {
-        @write(slots.result, slots.was, @slots[slots.first], edit meter, counts)
-        if counts { meter.move(slots) }
-        continue
-      }
-      :set(column, was, number) => {
-        @write(column, was, number, edit meter, counts)
-        if counts { meter.set(column, number) }
-        continue
-      }
-      :empty(column) => {
-        @slots[column] = 0
-        if counts { meter.set(column, 0) }
-        continue
-      }
-      :print(slot, places, turns) => {
-        if counts {
-          entries.push(Entry { turns: meter.turns() + turns, number: @slots[slot], places })
-        }
-
-        cards_left -= line_cards
-        continue
-      }
-      :bell(turns) => {
-        if counts { entries.push(Entry { turns: meter.turns() + turns }) }
-        cards_left -= line_cards
-        continue
-      }
-      :enter_loop => {
-        wait = patience
-        at += 1
-        continue
-      }
-      :repeat(index) => {
-        wait -= 1
-        if wait != 0 { continue }
-        found = plan.loops[index]
-        weight = Int(found.back.cards).ceil_div(lane_cards)
-        passes = side_by_side.run(found, edit @slots, cards_left / weight, edit meter, counts)
-        cards_left -= weight * passes
-        patience = if passes < passes_worth_lanes { patience + 1 } else { passes_before_lanes }
-        continue
-      }
-      :jump(jump) => jump
-      :jump_if_zero(slot, jump) => if @slots[slot] == 0 { jump } else { continue }
-      :jump_if_nonzero(slot, jump) => if @slots[slot] != 0 { jump } else { continue }
-      :jump_if_negative(slot, jump) => if @slots[slot] < 0 { jump } else { continue }
-      :leave => return at - 1
+) {
+  step = plan.steps[walk.at]
+  walk.at += 1
+  match step {
+    :add(slots) => if not @work(:add, slots, edit meter, counts) { walk.headway = :jammed }
+    :subtract(slots) => if not @work(:subtract, slots, edit meter, counts) {
+      walk.headway = :jammed
     }
+    :multiply(slots, places) => if not @work(:multiply(places), slots, edit meter, counts) {
+      walk.headway = :jammed
+    }
+    :divide(slots, places) => if not @work(:divide(places), slots, edit meter, counts) {
+      walk.headway = :jammed
+    }
+    :remainder(slots) => if not @work(:remainder, slots, edit meter, counts) {
+      walk.headway = :jammed
+    }
+    :move(slots) => {
+      @write(slots.result, slots.was, @slots[slots.first], edit meter, counts)
+      if counts { meter.move(slots) }
+    }
+    :set(column, was, number) => {
+      @write(column, was, number, edit meter, counts)
+      if counts { meter.set(column, number) }
+    }
+    :empty(column) => {
+      @slots[column] = 0
+      if counts { meter.set(column, 0) }
+    }
+    :print(slot, places, turns) => {
+      if counts {
+        entries.push(Entry { turns: meter.turns() + turns, number: @slots[slot], places })
+      }
 
-    at = jump.to
-    if counts { meter.charge(jump.turns) }
-    cards_left -= jump.cards
-    if cards_left <= 0 { return at }
+      walk.cards_left -= line_cards
+    }
+    :bell(turns) => {
+      if counts { entries.push(Entry { turns: meter.turns() + turns }) }
+      walk.cards_left -= line_cards
+    }
+    :enter_loop => {
+      walk.wait = walk.patience
+      walk.at += 1
+    }
+    :repeat(index) => {
+      walk.wait -= 1
+      if walk.wait != 0 { return }
+      found = plan.loops[index]
+      weight = Int(found.back.cards).ceil_div(lane_cards)
+      wanted = walk.cards_left / weight
+      passes = if counts {
+        side_by_side.run(found, edit @slots, wanted, edit meter, edit tally)
+      } else {
+        side_by_side.scout(found, edit @slots, wanted)
+      }
+
+      walk.cards_left -= weight * passes
+      walk.patience = if passes < passes_worth_lanes {
+        walk.patience + 1
+      } else {
+        passes_before_lanes
+      }
+    }
+    :jump(jump) => walk.jump(jump, edit meter, counts)
+    :jump_if_zero(slot, jump) => if @slots[slot] == 0 { walk.jump(jump, edit meter, counts) }
+    :jump_if_nonzero(slot, jump) => if @slots[slot] != 0 { walk.jump(jump, edit meter, counts) }
+    :jump_if_negative(slot, jump) => if @slots[slot] < 0 { walk.jump(jump, edit meter, counts) }
+    :leave => {
+      walk.at -= 1
+      walk.headway = :arrived
+    }
   }
+}
+
+inline fn Walk.jump(edit self, jump: Jump, edit meter: Meter, counts: Bool) {
+  @at = jump.to
+  if counts { meter.charge(jump.turns) }
+  @cards_left -= jump.cards
+  if @cards_left <= 0 { @headway = :arrived }
 }
 
 // Returns false if the mill jams. Each caller names its arithmetic, so the match is compiled away.
