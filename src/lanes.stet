@@ -7,7 +7,7 @@ import cpu/simd512
 import ./loops { Loop, Rows }
 import ./meter { Meter }
 import ./mill { Number }
-import ./plan { slot_count }
+import ./plan { slot_count, zero_slot }
 import ./store { clear_turns }
 
 // The passes in a batch.
@@ -65,6 +65,9 @@ pub simd fn Lanes.run(
   edit meter: Meter,
   edit tally: Tally,
 ) -> Int {
+  claim slots[zero_slot] == (old slots)[zero_slot]
+
+  // Counting makes no difference to the passes or their numbers.
   claim if (old self).scouted(found, old slots, wanted) returns end {
     identical(end, (self, slots, result))
   }

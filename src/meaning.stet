@@ -78,6 +78,17 @@ pub spec fn columns_of(slots: [Number], emptied: ColumnSet) -> List<Int> {
   range_list(0, 1000).map(at => if emptied.has(Column(at)) { 0 } else { Int(slots[at]) })
 }
 
+// The same as `after`, with any jump made, and with the index of the next step.
+pub spec fn Live.moved_on(self, step: Step, at: Int) -> (Live, Int)? {
+  next = try @after(step)
+  if @jump_taken(step) is some(jump) { return (next.charge(jump.turns), Int(jump.to)) }
+  match step {
+    :enter_loop => (next, at + 2)
+    :leave => (next, at)
+    else => (next, at + 1)
+  }
+}
+
 // Is none if the mill jams.
 pub spec fn Live.after(self, step: Step) -> Live? {
   match step {

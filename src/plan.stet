@@ -59,7 +59,7 @@ pub type Plan {
   pub readonly notes: ProofOnly<List<Note>>,
   blocks: List<Block>,
 }
-  claim are_faithful(@deck, @steps, @notes)
+  claim are_faithful(@deck, @steps, @notes) and @can_start(0)
   // Each jump leads to the step that stands where the chains have been wound to.
   claim every at, step in @steps {
     if step.way_out() is some(jump) { is_entry(@blocks, @notes, jump.to, @notes[at].landing) }
@@ -73,7 +73,7 @@ const max_block_cards = 256
 // `position`, in about `room` steps. It starts at its first step.
 pub fn Plan.new(deck: Deck, position: Position, room: Size) -> Plan {
   claim result.deck == deck
-  claim result.can_start(0) and result.notes[0].before == Cursor { position, emptied: ColumnSet {} }
+  claim result.notes[0].before == Cursor { position, emptied: ColumnSet {} }
 
   var draft = Draft { deck: proof_only(deck) }, next: Size = 0
   _ = draft.block_at(Cursor { position, emptied: ColumnSet {} })
@@ -563,7 +563,7 @@ spec fn are_laid_out(blocks: [Block], notes: [Note], count: Int) -> Bool {
 
 // The step starts from the cursor, and so does the block that it's in.
 spec fn is_entry(blocks: [Block], notes: [Note], step: Int, cursor: Cursor) -> Bool {
-  notes.get(step)?.before == cursor and every at, block in blocks {
+  notes.get(step)?.before == cursor and cursor.turns == 0 and every at, block in blocks {
     if block.start <= step and (at + 1 == blocks.size or step < blocks[at + 1].start) {
       block.cursor() == cursor
     }

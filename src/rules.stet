@@ -134,3 +134,14 @@ pub spec fn has_roles(deck: Deck, from: Int, roles: [Role]) -> Bool {
 pub proof fn one_card_leads(deck: Deck, from: Machine) {
   claim if from.after_card(deck) is some(next) { from.leads_to(deck, next) }
 }
+
+pub proof fn runs_join(deck: Deck, from: Machine, middle: Machine, end: Machine) {
+  decreases middle.turns - from.turns
+  claim if from.leads_to(deck, middle) and middle.leads_to(deck, end) { from.leads_to(deck, end) }
+
+  unfold from.leads_to(deck, middle)
+  unfold from.leads_to(deck, end)
+  if from.turns < middle.turns and from.after_card(deck) is some(next) {
+    runs_join(deck, next, middle, end)
+  }
+}

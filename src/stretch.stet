@@ -1,18 +1,21 @@
 // Follows a plan for a stretch of many cards. A stretch is all or nothing: if the mill jams in it,
 // it's thrown away, and the engine goes over those cards again to say what happened.
-import ./cards { Column, column_count }
+import ./cards { Column, Deck, column_count }
 import ./carrying { size_of, ten_to_the }
 import ./engine { Engine }
 import ./lanes { Lanes, Tally }
+import ./loops { Loop }
+import ./meaning { Live, Note, is_faithful_on }
 import ./meter { Meter }
 import ./mill { Arithmetic, Number, Places, exact_turns, max_number }
-import ./plan { Jump, Plan, Slot, Slots, fixed_turns, slot_count }
+import ./plan { Jump, Plan, Slot, Slots, fixed_turns, slot_count, zero_slot }
 import ./printer { Entry }
-import ./rules { fitting_answer }
+import ./rules { Line, Machine, fitting_answer }
 import ./store { Store }
 
 // Where a run stands between stretches. `at` is a step that a jump leads to.
 pub type State { slots: [Number; slot_count], at: Size = 0 }
+  claim @slots[zero_slot] == 0
 
 pub data Stretch { end: State, turns: Int, entries: List<Entry> }
 
@@ -29,15 +32,24 @@ const passes_worth_lanes = 16
 
 // The start of a plan that was made from where the engine stands.
 pub fn State.new(machine: Engine) -> State {
+  claim result.at == 0 and result.slots[..column_count] == machine.store.columns
+
   var state = State { slots: [0; slot_count] }
   state.slots[..column_count].copy_from(machine.store.columns)
   state
 }
 
 pub fn State.engine(self, plan: Plan, turns: Int) -> Engine {
+  claim if @is_between_stretches(plan) { result.machine() == Machine { ..@machine(plan), turns } }
+
   block = plan.block_of(@at)
   var store = Store()
   for column in 0..column_count {
+    invariant every at in 0..column_count {
+      store.columns[at]
+        == if at < column and not block.emptied.has(Column(at)) { @slots[at] } else { 0 }
+    }
+
     if not block.emptied.has(Column(column)) { _ = store.write(Column(column), @slots[column]) }
   }
 
@@ -55,6 +67,13 @@ pub simd fn State.stretch(
   take entries: List<Entry>,
 ) -> Stretch? {
   spec start = old self
+  spec can_start = start.is_between_stretches(plan)
+
+  // Its answers, their times, its turns and where it ends are all just as the rules say.
+  claim if can_start and result is some(stretch) { stretch.end.is_between_stretches(plan) }
+  claim if can_start and result is some(stretch) and lanes_are_right(plan) {
+    start.machine(plan).leads_to(plan.deck, stretch.machine(plan))
+  }
 
   // It stops where the scout does, with the same numbers, or else they both jam.
   claim if start.scouted(plan, cards) returns end { result?.end == end }
@@ -65,6 +84,13 @@ pub simd fn State.stretch(
   var walk = Walk { at: @at, cards_left: cards }, side_by_side = Lanes(plan.loops)
   spec var steps = 0
   while walk.headway == :going {
+    invariant if can_start { walk.is_on(plan) }
+    invariant if lanes_are_right(plan) and walk.headway != :jammed and walk.at < plan.steps.size {
+      meter.fits(@slots)
+        and start.machine(plan)
+          .leads_to(plan.deck, machine_at(plan, walk.at, @slots, meter.turns(), entries))
+    }
+
     invariant steps >= 0
     invariant if start.scouted(plan, cards) returns _ {
       self == State.scout.given(start, plan, cards).after(steps).self
@@ -72,7 +98,10 @@ pub simd fn State.stretch(
         and identical(side_by_side, State.scout.given(start, plan, cards).after(steps).side_by_side)
     }
 
+    spec before = machine_at(plan, walk.at, @slots, meter.turns(), entries)
     @count_step(plan, edit walk, edit side_by_side, edit meter, edit tally, edit entries)
+    spec after = machine_at(plan, walk.at, @slots, meter.turns(), entries)
+    proof rules.runs_join(plan.deck, start.machine(plan), before, after)
     spec steps += 1
   }
 
@@ -138,11 +167,36 @@ inline fn State.count_step(
   edit tally: Tally,
   edit entries: List<Entry>,
 ) {
+  proved require walk.headway == :going
+  claim old walk.at < plan.steps.size
+  claim if (old walk).is_on(plan) { walk.is_on(plan) }
+  claim if lanes_are_right(plan)
+      and (old meter).fits(old @slots)
+      and walk.headway != :jammed
+      and walk.at < plan.steps.size {
+    meter.fits(@slots)
+      and machine_at(plan, old walk.at, old @slots, (old meter).turns(), old entries)
+        .leads_to(plan.deck, machine_at(plan, walk.at, @slots, meter.turns(), entries))
+  }
+
   claim if (old self).scouted_step(plan, old walk, old side_by_side) returns end {
     identical(end, (self, walk, side_by_side))
   }
 
+  spec (at, live) = (walk.at, live_of(@slots, meter.turns(), entries))
   @take_step(plan, edit walk, edit side_by_side, edit meter, edit tally, edit entries, counts: true)
+  spec (step, note) = (plan.steps[at], plan.notes[at])
+  spec now = live_of(@slots, meter.turns(), entries)
+  prove is_faithful_on(plan.deck, step, note, live)
+  prove if step is not :repeat(_) and (old meter).fits(old @slots) and walk.headway != :jammed {
+    meter.fits(@slots) and live.moved_on(step, at) == (now, walk.at)
+  }
+
+  prove if step is :repeat(_) and (old meter).fits(old @slots) and lanes_are_right(plan) {
+    walk.at == at + 1
+      and meter.fits(@slots)
+      and live.machine(note.before).leads_to(plan.deck, now.machine(note.after))
+  }
 }
 
 // Unless it `counts`, it leaves the meter, the tally and the entries alone.
@@ -206,7 +260,7 @@ inline fn State.take_step(
       weight = Int(found.back.cards).ceil_div(lane_cards)
       wanted = walk.cards_left / weight
       passes = if counts {
-        side_by_side.run(found, edit @slots, wanted, edit meter, edit tally)
+        @run_lanes(edit side_by_side, plan, index, wanted, edit meter, edit tally)
       } else {
         side_by_side.scout(found, edit @slots, wanted)
       }
@@ -227,6 +281,27 @@ inline fn State.take_step(
       walk.headway = :arrived
     }
   }
+}
+
+inline fn State.run_lanes(
+  edit self,
+  edit side_by_side: Lanes,
+  plan: Plan,
+  index: u32,
+  wanted: Int,
+  edit meter: Meter,
+  edit tally: Tally,
+) -> Int {
+  claim every at, step in plan.steps {
+    if step == :repeat(index) and lanes_are_right(plan) {
+      is_right_leap(plan.deck, plan.notes[at], (old self, old meter), (self, meter))
+    }
+  }
+
+  spec call = LanesCall { side_by_side, state: self, wanted, meter, tally }
+  passes = side_by_side.run(plan.loops[index], edit @slots, wanted, edit meter, edit tally)
+  prove call.made(plan.loops[index]) == (self, meter)
+  passes
 }
 
 inline fn Walk.jump(edit self, jump: Jump, edit meter: Meter, counts: Bool) {
@@ -343,4 +418,78 @@ inline fn scale_sizes(number: u64, up: u64, down: u64) -> (Number, Number)? {
 spec fn is_scaled(scaled: (Number, Number)?, whole: Int, down: Int) -> Bool {
   if down == 0 or size_of(whole / down) > max_number { return scaled is none }
   scaled is some((answer, rest)) and answer == whole / down and rest == size_of(whole % down)
+}
+
+pub spec fn State.is_between_stretches(self, plan: Plan) -> Bool { plan.can_start(@at) }
+
+// The engine that the state stands for, before any turns.
+pub spec fn State.machine(self, plan: Plan) -> Machine { machine_at(plan, @at, @slots, 0, []) }
+
+pub spec fn Stretch.machine(self, plan: Plan) -> Machine {
+  Machine { ..@end.machine(plan), turns: @turns, lines: lines_of(@entries) }
+}
+
+pub spec fn lines_of(entries: [Entry]) -> List<Line> {
+  entries.map(entry => Line { turns: entry.turns, number: entry.number, places: entry.places })
+}
+
+spec fn machine_at(
+  plan: Plan,
+  step: Size,
+  slots: [Number; slot_count],
+  turns: Int,
+  entries: [Entry],
+) -> Machine {
+  require slots[zero_slot] == 0
+
+  cursor = plan.notes.get(step)?.before else plan.notes[0].before
+  live_of(slots, turns, entries).machine(cursor)
+}
+
+spec fn live_of(slots: [Number; slot_count], turns: Int, entries: [Entry]) -> Live {
+  require slots[zero_slot] == 0
+
+  Live { slots, turns, lines: lines_of(entries) }
+}
+
+// A walk only ends at a step that a stretch can start from.
+spec fn Walk.is_on(self, plan: Plan) -> Bool {
+  if @headway == :arrived or plan.steps.get(@at) == :leave { plan.can_start(@at) }
+}
+
+// THE PROOF OF THE EXPRESS STOPS HERE. This says that the passes which the lanes make, and the
+// turns that they charge, are those of the rules. It's true of a plan with no loop for lanes, and
+// is only tested of the others.
+pub spec fn lanes_are_right(plan: Plan) -> Bool {
+  opaque
+
+  claim if plan.loops.is_empty() { result }
+
+  every at, step in plan.steps {
+    if step is :repeat(index) and plan.loops.get(index) is some(found) {
+      every call: LanesCall {
+        if call.made(found) is some(end) {
+          is_right_leap(plan.deck, plan.notes[at], (call.state, call.meter), end)
+        }
+      }
+    }
+  }
+}
+
+data LanesCall { side_by_side: Lanes, state: State, wanted: Int, meter: Meter, tally: Tally }
+
+// To a proof, this is none if the call would panic.
+fn LanesCall.made(take self, found: Loop) -> (State, Meter)? {
+  _ = @side_by_side.run(found, edit @state.slots, @wanted, edit @meter, edit @tally)
+  (@state, @meter)
+}
+
+spec fn is_right_leap(deck: Deck, note: Note, from: (State, Meter), to: (State, Meter)) -> Bool {
+  if from.1.fits(from.0.slots) {
+    to.1.fits(to.0.slots) and every lines: List<Line> {
+      before = Live { slots: from.0.slots, turns: from.1.turns(), lines }
+      after = Live { slots: to.0.slots, turns: to.1.turns(), lines }
+      before.machine(note.before).leads_to(deck, after.machine(note.after))
+    }
+  }
 }
