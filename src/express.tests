@@ -48,7 +48,7 @@ fn compare(
   for threads_after in thread_choices {
     var machine = start
     written = Stdout.out.size
-    run(edit machine, deck, limit, 60, Tuning { ..tuning, threads_after })
+    _ = run(edit machine, deck, limit, 60, Tuning { ..tuning, threads_after })
     expect finish(machine, deck, limit, Stdout.out[written..].utf8_lossy()) == expected
     turns_left = max(turns_left, expected.machine.turns - machine.turns)
   }

@@ -161,7 +161,7 @@ fn crank(edit machine: Engine, deck: Deck, options: RunOptions) -> Ending {
   var express_at = 0, rest = first_express_rest
   loop {
     if not options.trace and machine.turns >= express_at {
-      express.run(edit machine, deck, limit, options.rpm, express.Tuning.for_this_computer())
+      _ = express.run(edit machine, deck, limit, options.rpm, express.Tuning.for_this_computer())
       express_at = machine.turns + rest
       rest *= 4
     }

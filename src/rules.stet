@@ -145,3 +145,56 @@ pub proof fn runs_join(deck: Deck, from: Machine, middle: Machine, end: Machine)
     runs_join(deck, next, middle, end)
   }
 }
+
+// The same machine, if it had begun after some turns and lines.
+pub spec fn Machine.later(self, turns: Int, lines: [Line]) -> Machine {
+  Machine { ..self, turns: turns + @turns, lines: lines + delayed(@lines, turns) }
+}
+
+pub spec fn delayed(lines: [Line], turns: Int) -> List<Line> {
+  lines.map(line => Line { ..line, turns: turns + line.turns })
+}
+
+// What the cards do doesn't depend on when they're drawn.
+pub proof fn runs_can_be_delayed(
+  deck: Deck,
+  from: Machine,
+  end: Machine,
+  turns: Int,
+  lines: [Line],
+) {
+  decreases end.turns - from.turns
+  claim if from.leads_to(deck, end) {
+    from.later(turns, lines).leads_to(deck, end.later(turns, lines))
+  }
+
+  unfold from.leads_to(deck, end)
+  unfold from.later(turns, lines).leads_to(deck, end.later(turns, lines))
+  if from.turns < end.turns and from.after_card(deck) is some(next) {
+    cards_can_be_delayed(deck, from, turns, lines)
+    runs_can_be_delayed(deck, next, end, turns, lines)
+  }
+}
+
+proof fn cards_can_be_delayed(deck: Deck, from: Machine, turns: Int, lines: [Line]) {
+  claim if from.after_card(deck) is some(next) {
+    from.later(turns, lines).after_card(deck) == next.later(turns, lines)
+  }
+
+  unfold from.after_card(deck)
+  unfold from.later(turns, lines).after_card(deck)
+}
+
+// The same cards always give the same lines and columns after the same number of turns.
+pub proof fn there_is_one_run(deck: Deck, from: Machine, one: Machine, other: Machine) {
+  require from.leads_to(deck, one), from.leads_to(deck, other), one.turns <= other.turns
+  decreases one.turns - from.turns
+  claim one.leads_to(deck, other)
+  claim if one.turns == other.turns { one == other }
+
+  unfold from.leads_to(deck, one)
+  unfold from.leads_to(deck, other)
+  if from.turns < one.turns and from.after_card(deck) is some(next) {
+    there_is_one_run(deck, next, one, other)
+  }
+}

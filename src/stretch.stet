@@ -17,7 +17,7 @@ import ./store { Store }
 pub type State { slots: [Number; slot_count], at: Size = 0 }
   claim @slots[zero_slot] == 0
 
-pub data Stretch { end: State, turns: Int, entries: List<Entry> }
+pub data Stretch { start: State, end: State, turns: Int, entries: List<Entry> }
 
 // A line of output counts as this many more cards, which bounds the lines in a stretch.
 const line_cards = 48
@@ -32,8 +32,6 @@ const passes_worth_lanes = 16
 
 // The start of a plan that was made from where the engine stands.
 pub fn State.new(machine: Engine) -> State {
-  claim result.at == 0 and result.slots[..column_count] == machine.store.columns
-
   var state = State { slots: [0; slot_count] }
   state.slots[..column_count].copy_from(machine.store.columns)
   state
@@ -69,15 +67,12 @@ pub simd fn State.stretch(
   spec start = old self
   spec can_start = start.is_between_stretches(plan)
 
-  // Its answers, their times, its turns and where it ends are all just as the rules say.
-  claim if can_start and result is some(stretch) { stretch.end.is_between_stretches(plan) }
-  claim if can_start and result is some(stretch) and lanes_are_right(plan) {
-    start.machine(plan).leads_to(plan.deck, stretch.machine(plan))
-  }
+  claim if result is some(stretch) { stretch.start == start and stretch.is_right(plan) }
 
   // It stops where the scout does, with the same numbers, or else they both jam.
   claim if start.scouted(plan, cards) returns end { result?.end == end }
 
+  from = copy self
   entries.clear()
   entries.reserve(cards / line_cards)
   var meter = Meter(@slots), tally = Tally(plan.loops)
@@ -107,7 +102,7 @@ pub simd fn State.stretch(
 
   if walk.headway == :jammed { return none }
   @at = walk.at
-  Stretch { end: self, turns: meter.turns(), entries }
+  Stretch { start: from, end: self, turns: meter.turns(), entries }
 }
 
 // Goes to where `stretch` would end, without counting turns, which is several times as fast.
@@ -425,6 +420,14 @@ pub spec fn State.is_between_stretches(self, plan: Plan) -> Bool { plan.can_star
 // The engine that the state stands for, before any turns.
 pub spec fn State.machine(self, plan: Plan) -> Machine { machine_at(plan, @at, @slots, 0, []) }
 
+// Its answers, their times, its turns and where it ends are all just as the rules say.
+pub spec fn Stretch.is_right(self, plan: Plan) -> Bool {
+  if @start.is_between_stretches(plan) {
+    @end.is_between_stretches(plan)
+      and if lanes_are_right(plan) { @start.machine(plan).leads_to(plan.deck, @machine(plan)) }
+  }
+}
+
 pub spec fn Stretch.machine(self, plan: Plan) -> Machine {
   Machine { ..@end.machine(plan), turns: @turns, lines: lines_of(@entries) }
 }
@@ -468,7 +471,7 @@ pub spec fn lanes_are_right(plan: Plan) -> Bool {
   every at, step in plan.steps {
     if step is :repeat(index) and plan.loops.get(index) is some(found) {
       every call: LanesCall {
-        if call.made(found) is some(end) {
+        if call.made(found) returns some(end) {
           is_right_leap(plan.deck, plan.notes[at], (call.state, call.meter), end)
         }
       }
