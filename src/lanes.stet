@@ -3,6 +3,8 @@
 // A lane is an F32, since vectors can't divide integers. It's only given whole numbers of up to
 // seven digits. Those are below 2^24, so an F32 holds each exactly, and a quotient that falls short
 // of a whole number is never rounded up to it.
+part exactness
+
 import cpu/simd512
 import ./loops { Loop, Rows }
 import ./meter { Meter }
@@ -26,14 +28,23 @@ fn number_the_lanes() -> Floats {
 }
 
 // One of a loop's rows, for the batch in hand. A lane whose pass comes after the loop has stopped
-// may hold anything.
-data Batch {
+// may have been spoiled by a division by zero.
+type Batch {
   numbers: Floats = [0.0; width],
   bounds: Bounds = Bounds { low: 0, high: 0 },
   _padding: [Int; 6] = [0; 6],  // Fills a cache line, so that no vector straddles two.
 }
+  // No lane ever outgrows seven digits, or the bounds that are kept for its row.
+  claim @bounds.low <= @bounds.high
+  claim every k in 0..width { @bounds.hold(@numbers[k]) }
 
 data Bounds { low: Small, high: Small }
+
+spec fn Bounds.hold(self, lane: F32) -> Bool {
+  opaque
+
+  if floats_are_exact() and lane.is_finite() { small_in(lane) is some(n) and @low <= n <= @high }
+}
 
 // Room for the rows of any loop in a plan.
 pub type Lanes { rows: List<Batch> }
@@ -167,64 +178,82 @@ simd fn run_batch(edit rows: [Batch], found: Loop, slots: [Number; slot_count]) 
     start = try Small.of(slots[counter.slot])
     stride = rows[counter.stride].bounds.low * if counter.is_falling { -1 } else { 1 }
     last = start + (width - 1) * stride
-    edit row = rows[counter.row]
-    row.bounds = try Bounds.of(min(start, last), max(start, last))
-    for k in 0..width {
-      row.numbers[k] = lane_indexes[k].mul_add(F32(stride), F32(start))
-    }
+    rows[counter.row].count_from(start, stride, try Bounds.of(min(start, last), max(start, last)))
   }
 
   var made = width
   for step in found.steps {
     match step {
-      :add(at) => {
-        (a, b) = (rows[at.first].bounds, rows[at.second].bounds)
-        work(edit rows, at, try Bounds.of(a.low + b.low, a.high + b.high), (x, y) => x + y)
-      }
-      :subtract(at) => {
-        (a, b) = (rows[at.first].bounds, rows[at.second].bounds)
-        work(edit rows, at, try Bounds.of(a.low - b.high, a.high - b.low), (x, y) => x - y)
-      }
-      :multiply(at) => {
-        (a, b) = (rows[at.first].bounds, rows[at.second].bounds)
-        work(edit rows, at, Bounds.signed(a, b, try Small.of(a.size() * b.size())), (x, y) => x * y)
-      }
+      :add(at) => if not work(edit rows, at, :add) { return none }
+      :subtract(at) => if not work(edit rows, at, :subtract) { return none }
+      :multiply(at) => if not work(edit rows, at, :multiply) { return none }
       :divide(at, left_over) => divide(edit rows, at, left_over)
       :clear(_) => {}
-      :stop_if_zero(row) => if rows[row].bounds.low <= 0 {
-        made = min(made, rows[row].find(number => number == 0.0))
-      }
+      :stop_if_zero(row) => made = min(made, rows[row].first_zero())
       :stop_if_nonzero(row) => made = min(made, rows[row].find(number => number != 0.0))
-      :stop_if_negative(row) => if rows[row].bounds.low < 0 {
-        made = min(made, rows[row].find(number => number < 0.0))
-      }
-      :stop_unless_negative(row) => if rows[row].bounds.high >= 0 {
-        made = min(made, rows[row].find(number => number >= 0.0))
-      }
+      :stop_if_negative(row) => made = min(made, rows[row].first_negative())
+      :stop_unless_negative(row) => made = min(made, rows[row].first_not_negative())
     }
   }
 
   made
 }
 
-inline fn work(edit rows: [Batch], at: Rows, bounds: Bounds, answer: fn(F32, F32) -> F32) {
+type Growing = add | subtract | multiply
+
+// Returns false if an answer might be too large for a lane.
+inline fn work(edit rows: [Batch], at: Rows, arithmetic: Growing) -> Bool {
+  (a, b) = (rows[at.first].bounds, rows[at.second].bounds)
+  bounds = Bounds.of_answer(arithmetic, a, b) else return false
   var answers: Floats = [0.0; width]
   (first, second) = (rows[at.first].numbers, rows[at.second].numbers)
-  for k in 0..width { answers[k] = answer(first[k], second[k]) }
+  for k in 0..width {
+    invariant every done in 0..k { bounds.hold(answers[done]) }
+
+    proof answers_stay_in_bounds(arithmetic, first[k], second[k], a, b)
+    answers[k] = work_lane(arithmetic, first[k], second[k])
+  }
+
   rows[at.result].put(answers, bounds)
+  true
 }
 
 inline fn divide(edit rows: [Batch], at: Rows, left_over: Size) {
+  (a, b) = (rows[at.first].bounds, rows[at.second].bounds)
+  (quotient_bounds, rest_bounds) = Bounds.of_division(a, b)
   var quotients: Floats = [0.0; width], rests: Floats = [0.0; width]
   (first, second) = (rows[at.first].numbers, rows[at.second].numbers)
   for k in 0..width {
-    quotients[k] = (first[k] / second[k]).trunc()
-    rests[k] = (-quotients[k]).mul_add(second[k], first[k])
+    invariant every done in 0..k {
+      quotient_bounds.hold(quotients[done]) and rest_bounds.hold(rests[done])
+    }
+
+    proof divisions_stay_in_bounds(first[k], second[k], a, b)
+    (quotients[k], rests[k]) = divide_lane(first[k], second[k])
   }
 
-  (a, b) = (rows[at.first].bounds, rows[at.second].bounds)
-  rows[at.result].put(quotients, Bounds.signed(a, b, a.size()))
-  rows[left_over].put(rests, Bounds.signed(a, a, b.size()))
+  rows[at.result].put(quotients, quotient_bounds)
+  rows[left_over].put(rests, rest_bounds)
+}
+
+inline fn work_lane(arithmetic: Growing, x: F32, y: F32) -> F32 {
+  match arithmetic {
+    :add => x + y
+    :subtract => x - y
+    :multiply => x * y
+  }
+}
+
+// Returns the quotient and the remainder.
+inline fn divide_lane(x: F32, y: F32) -> (F32, F32) {
+  quotient = (x / y).trunc()
+  (quotient, (-quotient).mul_add(y, x))
+}
+
+inline fn counter_lane(start: Small, stride: Small, k: Int) -> F32 {
+  require 0 <= k < width
+
+  lane_indexes[k].mul_add(F32(stride), F32(start))
 }
 
 // Charges for a batch's first passes. The slots are as they were before it.
@@ -311,12 +340,35 @@ inline fn larger(a: F32, b: F32) -> F32 {
 }
 
 inline fn Batch.put(edit self, numbers: Floats, bounds: Bounds) {
-  for k in 0..width { @numbers[k] = numbers[k] }
+  proved require bounds.low <= bounds.high
+  proved require every k in 0..width { bounds.hold(numbers[k]) }
+
+  for k in 0..width {
+    invariant every done in 0..k { bounds.hold(@numbers[done]) }
+
+    @numbers[k] = numbers[k]
+  }
+
   @bounds = bounds
 }
 
 inline fn Batch.fill(edit self, number: Small) {
   @put([F32(number); width], Bounds { low: number, high: number })
+}
+
+inline fn Batch.count_from(edit self, start: Small, stride: Small, bounds: Bounds) {
+  spec last = start + (width - 1) * stride
+  proved require bounds.low <= min(start, last) and max(start, last) <= bounds.high
+
+  for k in 0..width {
+    invariant every done in 0..k { bounds.hold(@numbers[done]) }
+
+    prove bounds.low <= start + k * stride <= bounds.high
+    prove if floats_are_exact() { counts_exactly(start, stride, k) }
+    @numbers[k] = counter_lane(start, stride, k)
+  }
+
+  @bounds = bounds
 }
 
 inline fn Digits.fill(edit self, number: Small) {
@@ -333,6 +385,8 @@ inline fn Digits.add_up(edit self, row: Batch) {
 }
 
 inline fn Digits.add_up_to(edit self, row: Batch, digits: Int) {
+  proved require row.bounds.size() < if digits <= 4 { 10_000 } else { 10_000_000 }
+
   for k in 0..width {
     size = row.numbers[k].abs()
     carries = carries_up_to(size, digits)
@@ -341,10 +395,37 @@ inline fn Digits.add_up_to(edit self, row: Batch, digits: Int) {
   }
 }
 
+// These three don't look at the lanes if the bounds rule out what they're looking for.
+inline fn Batch.first_zero(self) -> Int {
+  claim if floats_are_exact() {
+    every k in 0..result { @numbers[k] != 0.0 }
+  }
+
+  if @bounds.low > 0 { width } else { @find(number => number == 0.0) }
+}
+
+inline fn Batch.first_negative(self) -> Int {
+  claim if floats_are_exact() {
+    every k in 0..result { not @numbers[k].is_finite() or @numbers[k] >= 0.0 }
+  }
+
+  if @bounds.low >= 0 { width } else { @find(number => number < 0.0) }
+}
+
+inline fn Batch.first_not_negative(self) -> Int {
+  claim if floats_are_exact() {
+    every k in 0..result { not @numbers[k].is_finite() or @numbers[k] < 0.0 }
+  }
+
+  if @bounds.high < 0 { width } else { @find(number => number >= 0.0) }
+}
+
 // Returns the first lane that meets the test, or `width`.
 inline fn Batch.find(self, is_met: fn(F32) -> Bool) -> Int {
   var first = i32(width)
   for k in 0..width {
+    invariant every done in 0..min(k, Int(first)) { not is_met(@numbers[done]) }
+
     first = min(first, if is_met(@numbers[k]) { i32(k) } else { width })
   }
 
@@ -370,6 +451,19 @@ inline fn carries_up_to(size: F32, digits: Int) -> F32 {
 
 inline fn Bounds.of(low: Int, high: Int) -> Bounds? {
   Bounds { low: try Small.of(low), high: try Small.of(high) }
+}
+
+inline fn Bounds.of_answer(arithmetic: Growing, a: Bounds, b: Bounds) -> Bounds? {
+  match arithmetic {
+    :add => Bounds.of(a.low + b.low, a.high + b.high)
+    :subtract => Bounds.of(a.low - b.high, a.high - b.low)
+    :multiply => Bounds.signed(a, b, try Small.of(a.size() * b.size()))
+  }
+}
+
+// For the quotient and the remainder, which are never larger than their numbers.
+inline fn Bounds.of_division(a: Bounds, b: Bounds) -> (Bounds, Bounds) {
+  (Bounds.signed(a, b, a.size()), Bounds.signed(a, a, b.size()))
 }
 
 // For an answer of up to this size, which can only be negative if one of its numbers can.
