@@ -67,13 +67,44 @@ pub fn roles_for(operation: Operation) -> List<Role> {
 pub fn read_operations(bytes: [u8]) -> List<Operation> fails Damage {
   claim never panics
 
+  // Every card is read as it's punched, or else the first that isn't a valid card is named.
+  claim if succeeds {
+    bytes.size == 9 * result.size and every at, card in result { has_operation(bytes, at, card) }
+  }
+
+  claim if fails damage {
+    0 <= 9 * (damage.card_number - 1) < bytes.size and every at in 0..damage.card_number {
+      (any card: Operation { has_operation(bytes, at, card) }) == (at + 1 < damage.card_number)
+    }
+  }
+
   read_chain(bytes, operation_card_size, card => decode_operation(card[0], card.load_be64(1)))
 }
 
 pub fn read_variables(bytes: [u8]) -> List<Variable> fails Damage {
   claim never panics
 
+  claim if succeeds {
+    bytes.size == 3 * result.size and every at, card in result { has_variable(bytes, at, card) }
+  }
+
+  claim if fails damage {
+    0 <= 3 * (damage.card_number - 1) < bytes.size and every at in 0..damage.card_number {
+      (any card: Variable { has_variable(bytes, at, card) }) == (at + 1 < damage.card_number)
+    }
+  }
+
   read_chain(bytes, variable_card_size, card => decode_variable(card[0], card.load_be16(1)))
+}
+
+spec fn has_operation(bytes: [u8], at: Int, card: Operation) -> Bool {
+  0 <= 9 * at <= bytes.size - 9
+    and encode_operation(card) == (bytes[9 * at], bytes.load_be64(9 * at + 1))
+}
+
+spec fn has_variable(bytes: [u8], at: Int, card: Variable) -> Bool {
+  0 <= 3 * at <= bytes.size - 3
+    and (variable_code(card), card.column) == (bytes[3 * at], bytes.load_be16(3 * at + 1))
 }
 
 inline fn read_chain<Card>(
@@ -113,8 +144,11 @@ pub fn punch_variables(chain: [Variable]) -> List<u8> {
 }
 
 fn decode_operation(code: u8, operand: u64) -> Operation fails Flaw {
-  // A card is only ever read from its own punching.
+  // A card is only ever read from its own punching, and that's never refused.
   claim if succeeds { encode_operation(result) == (code, operand) }
+  claim if fails {
+    every card: Operation { encode_operation(card) != (code, operand) }
+  }
 
   match code {
     '+' => without_operand(:work(:add), operand)
@@ -169,6 +203,9 @@ fn encode_winding(winding: Winding) -> u64 {
 
 fn decode_variable(code: u8, column: u16) -> Variable fails Flaw {
   claim if succeeds { variable_code(result) == code and result.column == column }
+  claim if fails {
+    every card: Variable { variable_code(card) != code or card.column != column }
+  }
 
   role = Role.all.first_where(role => role.code == code.lower_ascii()) else fail :unknown_code
   keeps = code != role.code
