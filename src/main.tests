@@ -1,7 +1,9 @@
 // These tests run the real main on a simulated machine.
+import random
 import server/scenarios {
   CommandResult, read_file, read_file_bytes, run_command, start_command, write_file,
 }
+import ./likely { Job }
 import ./model
 
 fn with_tool(scene: fn()) { scenarios.run(main, autostart: false, scene) }
@@ -212,6 +214,50 @@ test "a table of square roots has 9 places" with scenarios {
   })
 }
 
+// What the command has to print for a run of the model, with `--columns`.
+fn expected_output(outcome: model.Outcome) -> Text {
+  var text = ""
+  for entry in outcome.log {
+    line = entry.places.map(places => report.decimal(entry.number, places)) else "bell"
+    text.add("{report.clock(entry.turns, 30)}  {line}\n")
+  }
+
+  for column, number in outcome.columns {
+    if number != 0 { text.add("V{column} = {number}\n") }
+  }
+
+  "{text}{expected_ending(outcome.end).0} after {report.cranking(outcome.turns, 30)}\n"
+}
+
+table expected_ending(end: Str) -> (Text, Int) {
+  "finished" => ("finished", 0)
+  "paused"   => ("gave up", 3)
+  else       => ("stopped", 1)
+}
+
+test "a run prints what the model does, with or without a trace" (seed: u64) with scenarios {
+  var rng = random.new(seed)
+  columns = List.filled_by(4, _ => likely.any_number(edit rng, 12))
+  job = Job { deck: likely.deck(edit rng), columns }.scattered(edit rng)
+  limit = rng.below(1500)
+  var options = "--columns --max-turns {limit}"
+  for column, number in job.columns {
+    if number != 0 { options.add(" --set V{column}={number}") }
+  }
+
+  outcome = model.by_model(job.deck, job.columns, limit)
+  with_tool(() => {
+    operations = cards.punch_operations(job.deck.operations)
+    plain = run_bytes(operations, cards.punch_variables(job.deck.variables), options)
+    expect plain.stdout == expected_output(outcome)
+    expect plain.exit_code == expected_ending(outcome.end).1
+
+    traced = run_command("run ops vars --trace {options}")
+    lines = traced.stdout.lines().filter(line => not line.contains("#"))
+    expect CommandResult { ..traced, stdout: "{lines.join("\n")}\n" } == plain
+  })
+}
+
 test "a run of 20 million turns prints what the model does" with scenarios {
   text = """
     top: add | V0, V1 keep, V0
@@ -220,13 +266,10 @@ test "a run of 20 million turns prints what the model does" with scenarios {
     bottom: print 2 | V0 keep
     wind top
     """
-  expected = model.by_model(script.parse(text), [0, 77], 20_000_000)
-  lines = expected.log.map(
-    entry => "{report.clock(entry.turns, 30)}  {report.decimal(entry.number, 2)}\n"
-  )
+  outcome = model.by_model(script.parse(text), [0, 77], 20_000_000)
   with_tool(() => {
-    expect run_script(text, "--set V1=77 --max-turns 20000000").stdout
-      == "{lines.join("")}gave up after {report.cranking(expected.turns, 30)}\n"
+    expect run_script(text, "--set V1=77 --max-turns 20000000 --columns").stdout
+      == expected_output(outcome)
   })
 }
 
