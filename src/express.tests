@@ -204,6 +204,17 @@ test "a loop in lanes ends at the right pass, whatever the signs of its numbers"
   }
 }
 
+test "a counting loop can have a card that lanes can't do" {
+  card = each(
+    "print | V0 keep",
+    "bell",
+    "multiply 1 | V0 keep, V2 keep, V5",
+    "divide 1 | V0 keep, V2 keep, V5",
+  )
+  deck = script.parse("top: subtract | V0, V1 keep, V0\n{card}\nwind-if-nonzero top | V0 keep")
+  expect compare(deck, [300, 1, 7], max_number) == 0
+}
+
 test "the longest loop for lanes has room for its rows and its turns" {
   var text = "top:\n", columns = List<Number>()
   for n in 0..loops.max_steps - 1 {
