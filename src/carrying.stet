@@ -152,9 +152,6 @@ proof fn multiplying_by_digits(total: Int, a: Int, b: Int) {
   if b > 0 {
     adding_by_digits(total, a, b % 10)
     multiplying_by_digits(total + a * (b % 10), 10 * a, b / 10)
-    prove digits_of(10 * a) == digits_of(a)
-    prove total + a * (b % 10) + 10 * a * (b / 10) == total + a * b
-    prove digits_of(b) == b % 10 + digits_of(b / 10)
   }
 }
 
@@ -167,11 +164,8 @@ proof fn dividing_by_digits(dividend: Int, divisor: Int, quotient: Int) {
       - digits_of(dividend)
 
   if quotient > 0 {
-    prove 10 * divisor * (quotient / 10) + divisor * (quotient % 10) == divisor * quotient
     dividing_by_digits(dividend, 10 * divisor, quotient / 10)
     subtracting_by_digits(dividend - 10 * divisor * (quotient / 10), divisor, quotient % 10)
-    prove digits_of(10 * divisor) == digits_of(divisor)
-    prove digits_of(quotient) == quotient % 10 + digits_of(quotient / 10)
   }
 }
 
@@ -181,13 +175,10 @@ pub proof fn digits_in_groups(upper: Int, lower: Int, places: Int) {
   decreases places
   claim digits_of(upper * ten_to_the(places) + lower) == digits_of(upper) + digits_of(lower)
 
-  if places > 0 {
-    digits_in_groups(upper, lower / 10, places - 1)
-    prove upper * ten_to_the(places) == 10 * (upper * ten_to_the(places - 1))
-  }
+  if places > 0 { digits_in_groups(upper, lower / 10, places - 1) }
 }
 
-// These last three are the formulas that the mill, the meter and the lanes use.
+// The next three are the formulas that the mill and the meter use.
 
 pub proof fn sum_by_digits(first: Int, second: Int) {
   spec (a, b) = (digits_of(size_of(first)), digits_of(size_of(second)))
@@ -218,7 +209,6 @@ pub proof fn product_by_digits(first: Int, second: Int, places: Int) {
       - digits_of(size_of(first * second % ten_to_the(places)))
 
   (product, unit) = (size_of(first) * size_of(second), ten_to_the(places))
-  signs_leave_sizes_alone(first, second, unit)
   multiplying_by_digits(0, size_of(first), size_of(second))
   digits_in_groups(product / unit, product % unit, places)
 }
@@ -236,10 +226,8 @@ pub proof fn quotient_by_digits(first: Int, second: Int, places: Int) {
   digits_in_groups(size_of(first), 0, places)
 }
 
-pub proof fn signs_leave_sizes_alone(number: Int, up: Int, down: Int) {
+proof fn signs_leave_sizes_alone(number: Int, up: Int, down: Int) {
   require down != 0
   claim size_of(number * up / down) == size_of(number) * size_of(up) / size_of(down)
   claim size_of(number * up % down) == size_of(number) * size_of(up) % size_of(down)
-
-  prove size_of(number * up) == size_of(number) * size_of(up)
 }

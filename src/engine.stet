@@ -1,5 +1,5 @@
 // The engine, which draws cards from the two chains, and counts the turns of the crank.
-import ./cards { Column, Condition, Deck, Operation, Role, Variable, Winding }
+import ./cards { Column, Condition, Deck, Operation, Role, Variable, Winding, column_count }
 import ./mill { Jam, Number, Places }
 import ./rules { Line, Machine, has_role, has_roles, roles_wanted }
 import ./store { Store }
@@ -98,6 +98,15 @@ inline fn Engine.step(edit self, deck: Deck) -> Event? fails Fault {
   }
 
   claim if fails :jam(_, _, _) or fails :wound_off(_) { @machine() == before.after_reads(deck) }
+
+  // However it ends, no number is lost from a column that its cards don't name, or only keep.
+  claim every column in 0..column_count {
+    @store.columns[column] == before.columns[column] or any ahead in 0..roles.size {
+      deck.variables.get(before.variable_at + ahead) is some(card)
+        and card.column == column
+        and not card.keeps
+    }
+  }
 
   // It stops for being out of step exactly when it is, and then nothing has moved. The fault names
   // the first variable card that's wrong.

@@ -58,9 +58,7 @@ proof fn answers_stay_in_bounds(arithmetic: Growing, x: F32, y: F32, a: Bounds, 
   if not floats_are_exact() { return }
   prove works_exactly(x, y)
   if x.is_finite() and y.is_finite() and (small_in(x), small_in(y)) is (some(m), some(n)) {
-    prove m.abs() <= a.size() and n.abs() <= b.size()
     prove m.abs() * n.abs() <= a.size() * b.size()
-    prove -a.size() * b.size() <= m * n <= a.size() * b.size()
   }
 }
 
@@ -70,12 +68,10 @@ proof fn divisions_stay_in_bounds(x: F32, y: F32, a: Bounds, b: Bounds) {
   claim Bounds.of_division(a, b).1.hold(divide_lane(x, y).1)
 
   if not floats_are_exact() { return }
-  prove works_exactly(x, y)
   if x.is_finite()
       and y.is_finite()
       and (small_in(x), small_in(y)) is (some(m), some(n))
       and n != 0 {
-    prove m.abs() <= a.size() and n.abs() <= b.size()
     prove (m / n).abs() <= m.abs() and (m % n).abs() <= n.abs()
   }
 }

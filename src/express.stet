@@ -45,6 +45,7 @@ pub fn run(
   with Spares = SpareLists {}, Brake = BrakeLever {} {
     var stretches = 0
     while not progress.has_stopped and not progress.state.has_left(plan) {
+      // This is the claim above, for as far as the run has got.
       invariant progress.is_right(plan, origin, limit)
 
       if stretches == tuning.threads_after {
@@ -164,7 +165,8 @@ fn Progress.print(edit self, entries: [Entry]) {
   flush()
 }
 
-// Tells the scout that the run has stopped.
+// Tells the scout that the run has stopped. A failure would end the fold too, but the prover can't
+// follow a fold that fails.
 type BrakeLever { is_pulled: Bool = false }
 locked port Brake = BrakeLever { pull, is_on }
 

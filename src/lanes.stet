@@ -34,8 +34,8 @@ type Batch {
   bounds: Bounds = Bounds { low: 0, high: 0 },
   _padding: [Int; 6] = [0; 6],  // Fills a cache line, so that no vector straddles two.
 }
-  // No lane ever outgrows seven digits, or the bounds that are kept for its row.
   claim @bounds.low <= @bounds.high
+  // No lane ever outgrows seven digits, or the bounds that are kept for its row.
   claim every k in 0..width { @bounds.hold(@numbers[k]) }
 
 data Bounds { low: Small, high: Small }
@@ -110,7 +110,8 @@ pub simd fn Lanes.run(
   passes
 }
 
-// Makes the same passes, without counting their turns.
+// Makes the same passes, without counting their turns. The proof of that matches up the calls that
+// both make, which it can't do if those functions are `inline`.
 pub simd fn Lanes.scout(
   edit self,
   found: Loop,
@@ -164,6 +165,8 @@ inline fn Tally.note_constants(edit self, rows: [Batch], found: Loop) {
 
 // Leaves the slots as the last of a batch's passes would.
 fn keep_results(edit slots: [Number; slot_count], rows: [Batch], found: Loop, passes: Int) {
+  claim slots[zero_slot] == (old slots)[zero_slot]
+
   for (column, row) in found.results { slots[column] = whole(rows[row].numbers[passes - 1]) }
 }
 
@@ -361,10 +364,7 @@ inline fn Batch.count_from(edit self, start: Small, stride: Small, bounds: Bound
   proved require bounds.low <= min(start, last) and max(start, last) <= bounds.high
 
   for k in 0..width {
-    invariant every done in 0..k { bounds.hold(@numbers[done]) }
-
     prove bounds.low <= start + k * stride <= bounds.high
-    prove if floats_are_exact() { counts_exactly(start, stride, k) }
     @numbers[k] = counter_lane(start, stride, k)
   }
 

@@ -138,27 +138,6 @@ pub proof fn idle_step_is_faithful(deck: Deck, step: Step, cursor: Cursor) {
   claim is_faithful(deck, step, Note.at(cursor))
 }
 
-pub proof fn plain_jump_is_faithful(deck: Deck, step: Step, cursor: Cursor) {
-  require step is :jump(jump) and jump.turns == cursor.turns
-  claim is_faithful(deck, step, Note.at(cursor))
-}
-
-pub proof fn emptying_is_faithful(deck: Deck, column: Column, before: Cursor, after: Cursor) {
-  require before.emptied.has(column) and after == Cursor { ..before, emptied: after.emptied }
-  require every other: Column {
-    after.emptied.has(other) == (other != column and before.emptied.has(other))
-  }
-
-  claim is_faithful(deck, :empty(column), Note.between(before, after))
-
-  prove every live: Live {
-    is_faithful_on(deck, :empty(column), Note.between(before, after), live)
-  } by {
-    prove columns_of(live.slots.with_item_at(column, 0), after.emptied)
-      == columns_of(live.slots, before.emptied)
-  }
-}
-
 // A step's note says where its jump lands, so the jump itself can be pointed anywhere.
 pub proof fn target_is_no_matter(deck: Deck, step: Step, linked: Step, note: Note) {
   require is_faithful(deck, step, note)
@@ -168,8 +147,4 @@ pub proof fn target_is_no_matter(deck: Deck, step: Step, linked: Step, note: Not
   }
 
   claim is_faithful(deck, linked, note)
-
-  prove every live: Live { is_faithful_on(deck, linked, note, live) } by {
-    prove is_faithful_on(deck, step, note, live)
-  }
 }

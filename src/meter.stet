@@ -50,7 +50,6 @@ pub inline fn Meter.add(edit self, slots: Slots, first: Number, second: Number, 
 
   proof carrying.sum_by_digits(first, second)
   prove ((first ^ second) >= 0) == ((first < 0) == (second < 0)) by bits
-  prove ((first ^ answer) >= 0) == ((first < 0) == (answer < 0)) by bits
   (a, b, total) = @sums_for(slots, answer)
   if (first ^ second) >= 0 {
     @ninths += a + b - total

@@ -119,7 +119,6 @@ fn divide(dividend: Number, divisor: Number, places: Places) -> Worked fails Jam
 
   if divisor == 0 { fail :division_by_zero }
   proof carrying.quotient_by_digits(dividend, divisor, places)
-  proof is_power_of_ten(places)
   stepped_up = i128(dividend) * powers_of_ten[places]
   quotient = Number.of(stepped_up / divisor) else fail :overflow
 
@@ -167,11 +166,7 @@ const four_digits: FourDigits = sum_each_four_digits()
 
 fn sum_each_four_digits() -> FourDigits {
   var sums: [FourDigitSum; 10_000] = [0; 10_000]
-  for n in 0..10_000 {
-    invariant every done in 0..n { sums[done] == digits_of(done) }
-
-    sums[n] = u8(n / 1000 + n / 100 % 10 + n / 10 % 10 + n % 10)
-  }
+  for n in 0..10_000 { sums[n] = u8(n / 1000 + n / 100 % 10 + n / 10 % 10 + n % 10) }
 
   FourDigits { sums }
 }

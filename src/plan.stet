@@ -52,6 +52,8 @@ pub data Position { operations: Size, variables: Size }
 // their slots hold.
 pub data Block { position: Position, emptied: ColumnSet, is_exit: Bool, start: Size = 0 }
 
+// For proofs, each step has a note of where the cards stand. meaning.stet says what makes it
+// faithful.
 pub type Plan {
   pub readonly steps: List<Step>,
   pub readonly loops: List<Loop>,
@@ -78,7 +80,7 @@ pub fn Plan.new(deck: Deck, position: Position, room: Size) -> Plan {
   var draft = Draft { deck: proof_only(deck) }, next: Size = 0
   _ = draft.block_at(Cursor { position, emptied: ColumnSet {} })
   while next < draft.blocks.size {
-    invariant draft.deck == deck and draft.is_closed()
+    // Each block before `next` has its steps, and the first of those is where the plan starts.
     invariant are_laid_out(draft.blocks, draft.notes, next)
     invariant draft.blocks.size > 0 and draft.blocks[0].start == 0
     invariant draft.blocks[0].cursor() == Cursor { position, emptied: ColumnSet {} }
@@ -148,7 +150,6 @@ fn Draft.lay_out(edit self, deck: Deck, block: Size, room: Size) {
 
   @blocks[block].start = @steps.size
   if @blocks[block].is_exit or @steps.size >= room {
-    proof meaning.idle_step_is_faithful(deck, :leave, @blocks[block].cursor())
     @push(:leave, proof_only(Note.at(@blocks[block].cursor())))
   } else {
     @translate(deck, block)
@@ -165,7 +166,6 @@ fn Draft.translate(edit self, deck: Deck, block: Size) {
   if not cursor.emptied.is_empty() and not @is_version(block) { return @forget_emptied(cursor) }
 
   loop {
-    invariant @deck == deck and @is_ready_for(cursor)
     invariant (identical(self, start) and cursor == start.blocks[block].cursor())
       or @goes_on_from(start, start.blocks[block].cursor())
 
@@ -189,7 +189,6 @@ fn Draft.forget_emptied(edit self, from: Cursor) {
     if not cursor.emptied.has(column) { continue }
     spec before = cursor
     cursor.emptied.remove(column)
-    proof meaning.emptying_is_faithful(@deck, column, before, cursor)
     @push(:empty(column), proof_only(Note.between(before, cursor)))
   }
 
@@ -202,7 +201,6 @@ fn Draft.close(edit self, cursor: Cursor) {
   claim @is_closed() and @goes_on_from(old self, cursor)
 
   step = Step.jump(cursor.jump(@block_at(cursor)))
-  proof meaning.plain_jump_is_faithful(@deck, step, cursor)
   @push(step, proof_only(Note.at(cursor)))
 }
 
@@ -278,7 +276,6 @@ fn Draft.draw(edit self, deck: Deck, edit cursor: Cursor) -> Bool {
   match cards_in_step(deck, cursor.position) {
     none | some((:halt, _)) => {
       step = Step.jump(@exit_at(cursor))
-      proof meaning.plain_jump_is_faithful(deck, step, cursor)
       @push(step, proof_only(Note.at(cursor)))
       false
     }
@@ -316,7 +313,6 @@ fn Draft.branch(
   step = branch_step(condition, slot, jump)
   spec note = Note { before, after: cursor, landing: (wound else before).restarted() }
   prove every live: Live { is_faithful_on(deck, step, note, live) } by {
-    unfold live.machine(before).after_card(deck)
     rules.one_card_leads(deck, live.machine(before))
   }
 
@@ -411,7 +407,6 @@ pub fn fixed_turns(arithmetic: Arithmetic) -> Int {
 fn work_step(arithmetic: Arithmetic, slots: Slots) -> Step {
   claim every live: Live { live.after(result) == live.work(arithmetic, slots) } by {
     carrying.sum_by_digits(live.slots[slots.first], 0)
-    carrying.sum_by_digits(0, live.slots[slots.second])
   }
 
   match arithmetic {

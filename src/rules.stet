@@ -139,8 +139,6 @@ pub proof fn runs_join(deck: Deck, from: Machine, middle: Machine, end: Machine)
   decreases middle.turns - from.turns
   claim if from.leads_to(deck, middle) and middle.leads_to(deck, end) { from.leads_to(deck, end) }
 
-  unfold from.leads_to(deck, middle)
-  unfold from.leads_to(deck, end)
   if from.turns < middle.turns and from.after_card(deck) is some(next) {
     runs_join(deck, next, middle, end)
   }
@@ -168,8 +166,6 @@ pub proof fn runs_can_be_delayed(
     from.later(turns, lines).leads_to(deck, end.later(turns, lines))
   }
 
-  unfold from.leads_to(deck, end)
-  unfold from.later(turns, lines).leads_to(deck, end.later(turns, lines))
   if from.turns < end.turns and from.after_card(deck) is some(next) {
     cards_can_be_delayed(deck, from, turns, lines)
     runs_can_be_delayed(deck, next, end, turns, lines)
@@ -182,7 +178,6 @@ proof fn cards_can_be_delayed(deck: Deck, from: Machine, turns: Int, lines: [Lin
   }
 
   unfold from.after_card(deck)
-  unfold from.later(turns, lines).after_card(deck)
 }
 
 // The same cards always give the same lines and columns after the same number of turns.
@@ -192,8 +187,6 @@ pub proof fn there_is_one_run(deck: Deck, from: Machine, one: Machine, other: Ma
   claim one.leads_to(deck, other)
   claim if one.turns == other.turns { one == other }
 
-  unfold from.leads_to(deck, one)
-  unfold from.leads_to(deck, other)
   if from.turns < one.turns and from.after_card(deck) is some(next) {
     there_is_one_run(deck, next, one, other)
   }

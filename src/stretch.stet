@@ -350,7 +350,6 @@ inline fn State.work(
       if counts { meter.multiply(slots, answer, dropped) }
     }
     :divide(places) => {
-      proof mill.is_power_of_ten(places)
       (answer, left_over) = scale(first, mill.powers_of_ten[places], second) else return false
       proof carrying.quotient_by_digits(first, second, places)
       @write(slots.result, slots.was, answer, edit meter, counts)
@@ -384,7 +383,6 @@ inline fn State.write(
 inline fn product(first: Number, second: Number, places: Places) -> (Number, Number)? {
   claim is_scaled(result, first * second, ten_to_the(places))
 
-  proof mill.is_power_of_ten(places)
   if places == 0 { return (try Number.of(try first.checked_mul(second)), 0) }
   scale(first, second, mill.powers_of_ten[places])
 }
@@ -393,8 +391,6 @@ inline fn product(first: Number, second: Number, places: Places) -> (Number, Num
 inline fn scale(number: Int, up: Int, down: Int) -> (Number, Number)? {
   claim is_scaled(result, number * up, down)
 
-  prove ((number ^ up ^ down) < 0) == (((number < 0) != (up < 0)) != (down < 0)) by bits
-  proof if down != 0 { carrying.signs_leave_sizes_alone(number, up, down) }
   if number >= 0 and up >= 0 and down >= 0 { return scale_sizes(u64(number), u64(up), u64(down)) }
   (size, left_over) = try scale_sizes(u64(number.abs()), u64(up.abs()), u64(down.abs()))
   (if (number ^ up ^ down) < 0 { -size } else { size }, left_over)
@@ -460,7 +456,7 @@ spec fn Walk.is_on(self, plan: Plan) -> Bool {
   if @headway == :arrived or plan.steps.get(@at) == :leave { plan.can_start(@at) }
 }
 
-// THE PROOF OF THE EXPRESS STOPS HERE. This says that the passes which the lanes make, and the
+// The proof of the express stops here. This says that the passes which the lanes make, and the
 // turns that they charge, are those of the rules. It's true of a plan with no loop for lanes, and
 // is only tested of the others.
 pub spec fn lanes_are_right(plan: Plan) -> Bool {
