@@ -78,7 +78,7 @@ pub simd fn State.stretch(
   var meter = Meter(@slots), tally = Tally(plan.loops)
   var walk = Walk { at: @at, cards_left: cards }, side_by_side = Lanes(plan.loops)
   spec var steps = 0
-  while walk.headway == :going {
+  loop {
     invariant if can_start { walk.is_on(plan) }
     invariant if lanes_are_right(plan) and walk.headway != :jammed and walk.at < plan.steps.size {
       meter.fits(@slots)
@@ -97,10 +97,11 @@ pub simd fn State.stretch(
     @count_step(plan, edit walk, edit side_by_side, edit meter, edit tally, edit entries)
     spec after = machine_at(plan, walk.at, @slots, meter.turns(), entries)
     proof rules.runs_join(plan.deck, start.machine(plan), before, after)
+    if walk.headway == :jammed { return none }
+    if walk.headway == :arrived { break }
     spec steps += 1
   }
 
-  if walk.headway == :jammed { return none }
   @at = walk.at
   Stretch { start: from, end: self, turns: meter.turns(), entries }
 }
@@ -109,7 +110,11 @@ pub simd fn State.stretch(
 // Returns false if the mill jams.
 pub simd fn State.scout(edit self, plan: Plan, cards: Int) -> Bool {
   var walk = Walk { at: @at, cards_left: cards }, side_by_side = Lanes(plan.loops)
-  while walk.headway == :going { @scout_step(plan, edit walk, edit side_by_side) }
+  loop {
+    @scout_step(plan, edit walk, edit side_by_side)
+    if walk.headway != :going { break }
+  }
+
   @at = walk.at
   walk.headway == :arrived
 }
@@ -162,7 +167,6 @@ inline fn State.count_step(
   edit tally: Tally,
   edit entries: List<Entry>,
 ) {
-  proved require walk.headway == :going
   claim old walk.at < plan.steps.size
   claim if (old walk).is_on(plan) { walk.is_on(plan) }
   claim if lanes_are_right(plan)
@@ -207,6 +211,7 @@ inline fn State.take_step(
 ) {
   step = plan.steps[walk.at]
   walk.at += 1
+  walk.headway = :going  // This lets most steps skip the test that ends the loop.
   match step {
     :add(slots) => if not @work(:add, slots, edit meter, counts) { walk.headway = :jammed }
     :subtract(slots) => if not @work(:subtract, slots, edit meter, counts) {
