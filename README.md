@@ -122,30 +122,51 @@ plain engine. src/main.counts is a profile for the compiler, and bench/train.sh 
 again after a change to that code.
 
 ## What's proved and what's tested
-The proofs cover the plain engine and the card reader. **Nothing is proved of the express,** which has
-its own arithmetic, reads and winding. So for a run without `--trace`, the first four rules here rest
-on the tests that compare the two.
+src/rules.stet says what each card does and costs, as the tables above do, and src/carrying.stet
+counts carries a wheel at a time. "The rules" below are those two files. A proof covers every input,
+but only the calls that return.
 
-Proved, for every input:
+**Proved of the plain engine,** which is all of a run with `--trace`, and the end of any other:
 - Any answer that the mill gives is exact, and it jams only on a division by zero or an answer that
-  doesn't fit.
-- The store's destructive read leaves zero and takes 1 turn, and its restoring read keeps the number
-  and takes 2. No read or write changes another column.
-- An operation stops as out of step exactly when its variable cards are wrong or missing. Nothing has
-  then moved, and the fault holds the first wrong card's place.
+  doesn't fit. Every carry and borrow costs a turn.
+- Each card follows the rules: the columns that it reads and writes, `keep`, when a branch is taken
+  and where it lands, what's printed, and the turns. It meets a fault only where the rules refuse it.
+- A destructive read leaves zero and takes 1 turn, and a restoring read keeps the number and takes 2.
+  No card changes a column that it only keeps, or doesn't name.
 - A branch costs a turn for every card that either chain is wound past, and no other card winds a
   chain.
-- No file can crash the card reader, and the code and operand that it takes from a card are only ever
-  read as the card that's punched that way.
+- An operation stops as out of step exactly when its variable cards are wrong or missing. Nothing has
+  then moved, and the fault holds the first wrong card's place.
+- The engine goes on just until an answer, a bell, a halt, a fault or the turn limit. If the operation
+  cards run out first, it finishes only if no variable card is left.
 
-Only tested:
-- That the express gives the plain engine's answers, times, columns and faults, on one core and on
-  several. That's tried on the samples, and on generated decks and loops.
-- The turns for arithmetic and carries, against a model that moves one wheel at a time.
-- Whole runs of the plain engine, against a model that moves one card at a time. That covers which
-  columns an operation uses, when a branch is taken and where it lands, variable cards that are left
-  over, and the total of turns.
-- That valid cards are accepted, and that `punch` and `list` undo each other.
-- Scripts, the wording of messages, the clock and the command line.
+**Proved of the express:**
+- On any number of cores, its answers, bells, times and columns, and where it leaves the chains, are
+  those of the rules. So it never goes past a halt, a jam or chains that are out of step. Nor does it
+  pass the turn limit. **This takes the lanes' passes as given** (`lanes_are_right`). It's complete
+  for a deck with no loop for lanes, such as roots.txt, but most of primes.txt runs in lanes.
+- A counted stretch stops where the scout does, with the same numbers, in lanes too. That each stretch
+  then starts where the last one ended is checked at run time.
+- No lane's number outgrows seven digits, or the bounds that are kept for it, and the bounds never
+  hide a lane that should stop the loop. This leaves out a lane that's infinite or not a number after
+  a division by zero. **It takes as given that floats are exact** on whole numbers of that size
+  (`floats_are_exact`), which the prover can't show.
+
+**Proved of the card reader:** No file can crash it. Every card is read as it's punched, or else the
+first that isn't a valid card is named.
+
+**Only tested:**
+- `lanes_are_right`: which loops go into lanes, that a pass there does what its cards do, that none
+  is made after a division by zero, and its turns. The lanes are compared with the plain engine on
+  generated loops, loops within loops and any starting numbers. Their count of carries is tried on
+  every number of seven digits.
+- `floats_are_exact`, at the edges and on generated numbers.
+- That the express gets anywhere. One that left every card to the plain engine would meet its claims.
+- The command's own loop, which passes a run between the two and prints it. Whole runs are compared
+  with a model that moves one card and one wheel at a time, with and without `--trace`, on columns all
+  over the store, and for up to 20 million turns.
+- That the codes of the cards are the ones above, and that `punch` and `list` undo each other.
+- Which jam or chain a fault reports, the wording of messages, the printed digits, the clock, scripts
+  and the command line.
 
 Outside the card reader, indexes and sums that aren't proved safe are checked at run time.

@@ -99,6 +99,13 @@ test "it runs each sample deck right to its end" {
   }
 }
 
+test "roots.txt has no loop for lanes and primes.txt has, as README.md says" {
+  (name, has_loops) = each(("roots.txt", false), ("primes.txt", true))
+  (_, text) = samples.first_where(((file, _)) => file == name) else panic("it's in decks/")
+  plan = plan_for(Engine(Store()), script.parse(text.utf8_lossy()), Tuning {})
+  expect plan.loops.is_empty() != has_loops
+}
+
 test "it never passes the turn limit" {
   deck = script.parse("top: add | V0, V1 keep, V0\nprint | V0 keep\nwind top")
   expect compare(deck, [0, 7], each(0..80), Tuning { stretch_cards: 1 }) < 30
