@@ -124,6 +124,20 @@ test "punch writes nothing for a script with a mistake, and never over the scrip
   })
 }
 
+// The operations of either are in step with the variables of the other, and give a third answer.
+const old_script = "set 6 | V0\nset 2 | V1\nadd | V0 keep, V0, V2\nprint | V2"
+const new_script = "set 7 | V0\nset 3 | V1\nmultiply | V0, V1, V2\nprint | V2"
+
+test "a punch to a folder that isn't there leaves the old deck as it was" with scenarios {
+  outputs = each("ops missing/vars", "missing/ops vars")
+  with_tool(() => {
+    old_run = run_script(old_script)
+    write_file("script", new_script)
+    expect run_command("punch script {outputs}").exit_code == 2
+    expect run_command("run ops vars") == old_run
+  })
+}
+
 test "the other faults name their card" with scenarios {
   with_tool(() => {
     expect run_script("set 999999999999999999 | V0\nadd | V0 keep, V0, V0").stderr
