@@ -138,6 +138,21 @@ test "a punch to a folder that isn't there leaves the old deck as it was" with s
   })
 }
 
+test "whatever stops a punch, its chains run as the old deck, the new, or not at all"
+    with scenarios {
+  with_tool(() => {
+    new_run = run_script(new_script)
+    old_run = run_script(old_script)
+    write_file("script", new_script)
+    punched = simulate(() => run_command("punch script ops vars"))
+
+    left = run_command("run ops vars")
+    is_refused = left.exit_code == 2 and left.stdout == ""
+    expect left == new_run or (punched.exit_code != 0 and (left == old_run or is_refused))
+    expect run_script(new_script) == new_run
+  })
+}
+
 test "the other faults name their card" with scenarios {
   with_tool(() => {
     expect run_script("set 999999999999999999 | V0\nadd | V0 keep, V0, V0").stderr
