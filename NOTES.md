@@ -26,6 +26,7 @@ own. README.md gives them. These are the choices that the owner is likeliest to 
    both cards.
 7. Bytes that aren't a valid card are refused, with the card's number, before the crank turns. Damage
    that makes another valid card isn't noticed.
+8. A `punch` that fails or is killed leaves the old deck, the new one, or one that `run` refuses.
 
 ## Other rules
 - Cards are numbered from 1 on each chain. A chain that has run out is named by the number that its
@@ -42,5 +43,6 @@ own. README.md gives them. These are the choices that the owner is likeliest to 
 - Setting a column by hand takes no turns. If it's set twice, the last one counts.
 - A fault is explained on standard error. The last line, with the time, is still printed.
 - `punch` doesn't ask that the chains be in step, so a faulty deck can be made on purpose.
-- `punch` replaces its two files one after the other, and never the script. If the second can't be
-  saved, it says that only the operation chain is new.
+- `punch` never replaces the script, and changes nothing if either file can't be created. If it's
+  stopped later, or is given two names for one new file, the operation chain may be left as a line of
+  text that says to punch it again.

@@ -102,13 +102,24 @@ fn punch(source: cli.File, operations: Path, variables: Path) {
   refuse_same_file(source.path(), operations)
   refuse_same_file(source.path(), variables)
   refuse_same_file(operations, variables)
-  io.save(operations, cards.punch_operations(deck.operations))
 
-  // Two names for one file can't be told apart until it exists.
-  refuse_same_file(operations, variables)
-  io.save(variables, cards.punch_variables(deck.variables)) catch e {
-    fail BadFile { message: "{e}, so only the operation chain is new" }
-  }
+  // Two files can't be replaced at once, and one deck's operations may be in step with another's
+  // variables. So the operation chain is spoiled just before the variable chain takes its place.
+  io.save_or_print(variables, add => {
+    add(cards.punch_variables(deck.variables))
+    spoil(operations)
+
+    // Two names for one file can't be told apart until it exists.
+    refuse_same_file(operations, variables)
+  })
+
+  io.save(operations, cards.punch_operations(deck.operations))
+}
+
+// Replaces a chain with words that aren't a card. A device is `:invalid`, and holds no old chain.
+fn spoil(chain: Path) {
+  words = "This deck was only half punched. Punch it again.\n"
+  io.save_with(chain, add => add(words)) catch io.Error { reason: :invalid, .. } {}
 }
 
 fn refuse_same_file(a: Path, b: Path) {

@@ -120,7 +120,7 @@ test "punch writes nothing for a script with a mistake, and never over the scrip
 
     expect read_file("script") == "bell"
     expect run_command("punch script ops missing/vars").stderr
-      .contains("only the operation chain is new")
+      == "brass-mill: \"missing/vars\": no such file or folder\n"
   })
 }
 

@@ -30,6 +30,11 @@ expect_text err 'no such file or folder'
 expect_exit 0 "$PROGRAM" --help
 expect_text out usage
 
+# Either chain can be punched to standard output, which gets just its cards.
+printf 'set 42 | V1\nprint | V1\n' > answer.txt
+"$PROGRAM" punch answer.txt /dev/stdout /dev/null | cmp - ops
+"$PROGRAM" punch answer.txt /dev/null /dev/stdout | cmp - vars
+
 # An engine that never halts stops when its answers can't be written.
 printf 'again: bell\nwind again\n' > forever.txt
 expect_exit 0 "$PROGRAM" punch forever.txt ops vars
