@@ -42,3 +42,14 @@ if [ -c /dev/full ]; then
   expect_exit 2 sh -c 'timeout 30 "$PROGRAM" run ops vars > /dev/full'
   expect_text err 'standard output'
 fi
+
+# Lost output ends every command in the same way, however little it printed and however it ended.
+if [ -c /dev/full ]; then
+  : > none
+  printf 'p\0\001' > spare
+  for command in 'list ops vars' 'run none none' 'run ops vars --max-turns 9' \
+    'run ops vars --max-turns 9 --trace' 'run none spare'; do
+    expect_exit 2 sh -c '"$PROGRAM" $1 > /dev/full' sh "$command"
+    expect_text err 'brass-mill: "standard output": the disk is full'
+  done
+fi
