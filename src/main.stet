@@ -81,6 +81,15 @@ fn main() -> u8 {
 fn complain(message: Str) { Log.line("brass-mill: {system.unquoted_line(message)}") }
 
 fn perform(command: Command) -> u8 {
+  // No command gives its exit code until all that it printed has been flushed without a failure.
+  claim after Console.print(_) returned _ {
+    if succeeds { flush returned _ }
+  }
+
+  claim after Stdout.write(_) returned _ {
+    if succeeds { flush returned _ }
+  }
+
   match command {
     :run(operations, variables, options) => run(read_deck(operations, variables), options).exit_code
     :punch(source, operations, variables) => {
