@@ -81,16 +81,12 @@ fn main() -> u8 {
 fn complain(message: Str) { Log.line("brass-mill: {system.unquoted_line(message)}") }
 
 fn perform(command: Command) -> u8 {
-  // No command gives its exit code until all that it printed has been flushed without a failure.
+  // No command gives its exit code until its last line has been flushed without a failure.
   claim after Console.print(_) returned _ {
     if succeeds { flush returned _ }
   }
 
-  claim after Stdout.write(_) returned _ {
-    if succeeds { flush returned _ }
-  }
-
-  match command {
+  exit_code: u8 = match command {
     :run(operations, variables, options) => run(read_deck(operations, variables), options).exit_code
     :punch(source, operations, variables) => {
       punch(source, operations.path(), variables.path())
@@ -101,6 +97,9 @@ fn perform(command: Command) -> u8 {
       0
     }
   }
+
+  flush()
+  exit_code
 }
 
 fn punch(source: cli.File, operations: Path, variables: Path) {
