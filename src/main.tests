@@ -128,8 +128,9 @@ test "punch writes nothing for a script with a mistake, and never over the scrip
 const old_script = "set 6 | V0\nset 2 | V1\nadd | V0 keep, V0, V2\nprint | V2"
 const new_script = "set 7 | V0\nset 3 | V1\nmultiply | V0, V1, V2\nprint | V2"
 
-test "a punch to a folder that isn't there leaves the old deck as it was" with scenarios {
-  outputs = each("ops missing/vars", "missing/ops vars")
+test "a punch to a name that can't be a file leaves the old deck as it was" with scenarios {
+  name = each("missing/chain", ".", "ops/", "vars/", "new/", "script/chain")
+  outputs = each("ops {name}", "{name} vars")
   with_tool(() => {
     old_run = run_script(old_script)
     write_file("script", new_script)
