@@ -124,10 +124,13 @@ fn punch(source: cli.File, operations: Path, variables: Path) {
   io.save(operations, cards.punch_operations(deck.operations))
 }
 
-// Replaces a chain with words that aren't a card. A device is `:invalid`, and holds no old chain.
+// Replaces a chain with words that aren't a card.
 fn spoil(chain: Path) {
   words = "This deck was only half punched. Punch it again.\n"
-  io.save_with(chain, add => add(words)) catch io.Error { reason: :invalid, .. } {}
+  io.save_with(chain, add => add(words)) catch io.Error { reason: :invalid, .. } {
+    // It's a device, which holds no old chain, or else a bad name, which fails here too.
+    io.save(chain, "")
+  }
 }
 
 fn refuse_same_file(a: Path, b: Path) {
