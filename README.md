@@ -138,6 +138,9 @@ but only the calls that return.
   chain.
 - An operation stops as out of step exactly when its variable cards are wrong or missing. Nothing has
   then moved, and the fault holds the first wrong card's place.
+- A jam reports the two numbers that were read, and whether it was a division by zero. A chain that's
+  reported as wound too far would have been. Either card has then been drawn and made its reads, and
+  no more.
 - The engine goes on just until an answer, a bell, a halt, a fault or the turn limit. If the operation
   cards run out first, it finishes only if no variable card is left.
 
@@ -156,6 +159,9 @@ but only the calls that return.
 **Proved of the card reader:** No file can crash it. Every card is read as it's punched, or else the
 first that isn't a valid card is named.
 
+**Proved of the command:** It flushes its last line before it exits with 0, 1 or 3. That a flush notices
+lost output is only tested.
+
 **Only tested:**
 - `lanes_are_right`: which loops go into lanes, that a pass there does what its cards do, that none
   is made after a division by zero, and its turns. The lanes are compared with the plain engine on
@@ -167,7 +173,7 @@ first that isn't a valid card is named.
   with a model that moves one card and one wheel at a time, with and without `--trace`, on columns all
   over the store, and for up to 20 million turns.
 - That the codes of the cards are the ones above, and that `punch` and `list` undo each other.
-- Which jam or chain a fault reports, the wording of messages, the printed digits, the clock, scripts
-  and the command line.
+- What a `punch` leaves if it fails, is killed or loses power.
+- The wording of messages, the printed digits, the clock, scripts and the command line.
 
 Outside the card reader, indexes and sums that aren't proved safe are checked at run time.

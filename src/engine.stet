@@ -69,6 +69,9 @@ pub fn Engine.run(edit self, deck: Deck, limit: TurnLimit) -> Event fails Fault 
     @operation_at == end.operation_at and @variable_at == end.variable_at
   }
 
+  // The fault says what's really wrong, and no more was done than that fault allows.
+  claim if fails fault { is_true_fault(deck, fault, end, @machine()) }
+
   while @operation_at < deck.operations.size {
     invariant cranked(deck, @machine(), limit) == end
 
@@ -255,6 +258,31 @@ pub spec fn cranked(deck: Deck, machine: Machine, limit: Int) -> Machine {
 
   if machine.turns >= limit or machine.is_halted or not machine.lines.is_empty() { return machine }
   if machine.after_card(deck) is some(next) { cranked(deck, next, limit) } else { machine }
+}
+
+// The next card of `before` meets this fault, and leaves the engine as `after`.
+spec fn is_true_fault(deck: Deck, fault: Fault, before: Machine, after: Machine) -> Bool {
+  drawn = deck.operations.get(before.operation_at)
+    else return fault == :variables_left_over and after == before
+  (roles, from) = (roles_wanted(drawn), before.variable_at)
+  if not has_roles(deck, from, roles) {
+    return fault is :out_of_step(role, at)
+      and is_first_misfit(deck, from, roles, role, at)
+      and after == before
+  }
+
+  after == before.after_reads(deck) and match (drawn, fault) {
+    (:work(arithmetic), :jam(jam, first, second)) => {
+      first == before.number(deck.variables[from])
+        and second == before.read(deck.variables[from]).number(deck.variables[from + 1])
+        and (jam == :division_by_zero) == (arithmetic is :divide(_) | :remainder and second == 0)
+    }
+    (:wind(_, winding), :wound_off(:operations)) =>
+      not 0 <= before.operation_at + 1 + winding.operations <= deck.operations.size
+    (:wind(_, winding), :wound_off(:variables)) =>
+      not 0 <= from + roles.size + winding.variables <= deck.variables.size
+    else => false
+  }
 }
 
 spec fn is_first_misfit(deck: Deck, from: Int, roles: [Role], role: Role, at: Int) -> Bool {
