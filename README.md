@@ -157,7 +157,8 @@ but only the calls that return.
   (`floats_are_exact`), which the prover can't show.
 
 **Proved of the card reader:** No file can crash it. Every card is read as it's punched, or else the
-first that isn't a valid card is named.
+first that isn't a valid card is named. A chain is punched as just its cards, in order, and no two
+cards have the same bytes.
 
 **Proved of the command:** It flushes its last line before it exits with 0, 1 or 3. That a flush notices
 lost output is only tested.

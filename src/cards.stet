@@ -123,6 +123,10 @@ inline fn read_chain<Card>(
 }
 
 pub fn punch_operations(chain: [Operation]) -> List<u8> {
+  // The file has every card, in order, and nothing else.
+  claim result.size == 9 * chain.size
+  claim every at, card in chain { has_operation(result, at, card) }
+
   var bytes = List<u8>()
   for operation in chain {
     (code, operand) = encode_operation(operation)
@@ -134,6 +138,9 @@ pub fn punch_operations(chain: [Operation]) -> List<u8> {
 }
 
 pub fn punch_variables(chain: [Variable]) -> List<u8> {
+  claim result.size == 3 * chain.size
+  claim every at, card in chain { has_variable(result, at, card) }
+
   var bytes = List<u8>()
   for variable in chain {
     bytes.push(variable_code(variable))
@@ -141,6 +148,17 @@ pub fn punch_variables(chain: [Variable]) -> List<u8> {
   }
 
   bytes
+}
+
+// No two cards have the same punching, so one can't be read as the other.
+pub proof fn operations_differ(one: Operation, other: Operation) {
+  claim if encode_operation(one) == encode_operation(other) { one == other }
+}
+
+pub proof fn variables_differ(one: Variable, other: Variable) {
+  claim if variable_code(one) == variable_code(other) and one.column == other.column {
+    one == other
+  }
 }
 
 fn decode_operation(code: u8, operand: u64) -> Operation fails Flaw {
