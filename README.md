@@ -168,7 +168,8 @@ lost output is only tested.
   is made after a division by zero, and its turns. The lanes are compared with the plain engine on
   generated loops, loops within loops and any starting numbers. Their count of carries is tried on
   every number of seven digits.
-- `floats_are_exact`, at the edges and on generated numbers.
+- `floats_are_exact`, at the edges and on generated numbers. Division is tried with every positive
+  divisor, on both sides of each of its multiples.
 - That the express gets anywhere. One that left every card to the plain engine would meet its claims.
 - The command's own loop, which passes a run between the two and prints it. Whole runs are compared
   with a model that moves one card and one wheel at a time, with and without `--trace`, on columns all

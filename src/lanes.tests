@@ -53,3 +53,23 @@ test "floats work exactly on whole numbers, even just short of a multiple" (seed
     if b != 0 { expect works_exactly(F32(max_size / b * b - 1), F32(b)) }
   }
 }
+
+// Rounding keeps quotients in order, so one that's right at both ends of a run is right all along.
+test "every divisor is exact on both sides of each of its multiples" {
+  set_time_limit(120s)
+  var wrong = List<(Int, Int)>()
+  for divisor in 1..=max_size {
+    for quotient in 0..=max_size / divisor {
+      multiple = quotient * divisor
+      for rest in [0, min(divisor - 1, max_size - multiple)] {
+        if divide_lane(F32(multiple + rest), F32(divisor)) != (F32(quotient), F32(rest)) {
+          wrong.push((multiple + rest, divisor))
+        }
+      }
+    }
+
+    if not wrong.is_empty() { break }
+  }
+
+  expect wrong.first() is none
+}
