@@ -13,6 +13,9 @@ own. README.md gives them. These are the choices that the owner is likeliest to 
   passed on both are added up.
 - **Are the chains loops?** No. Winding past either end stops the engine.
 - **What if an answer doesn't fit its column?** The engine stops. It doesn't drop the top digits.
+- **Should `punch` refuse a branch that may miss its label?** It doesn't. If an earlier operation's
+  variable cards are written below the branch, or its test card above it, the branch lands elsewhere,
+  and may still be in step. Refusing those would also refuse some decks that reuse cards on purpose.
 
 ## Rules that must always hold
 1. The same cards always give the same answers and bells, after the same number of turns, on any
@@ -42,6 +45,7 @@ own. README.md gives them. These are the choices that the owner is likeliest to 
   a trace at the start.
 - Setting a column by hand takes no turns. If it's set twice, the last one counts.
 - A fault is explained on standard error. The last line, with the time, is still printed.
+- A script's lines end with LF or CR LF. A CR alone is a space, and doesn't end a comment.
 - `punch` doesn't ask that the chains be in step, so a faulty deck can be made on purpose.
 - `punch` never replaces the script, and changes nothing if either file can't be created. If it's
   stopped later, or is given two names for one new file, the operation chain may be left as a line of

@@ -90,6 +90,10 @@ Each line is `label: operation | variable cards  # comment`, and any part may be
 A variable card needs no role if its line has just the cards that the operation uses. A label marks a
 place on both chains. A branch takes one label for both, or else a label or a distance for each.
 
+A card can only hold a distance, so `punch` measures to a label from the branch's own line. It takes
+the variable cards above that line as used, and the branch's test card as the next. If the variable
+chain will stand anywhere else, the branch misses its label, so give a distance for that chain.
+
 ## Cards as bytes
 A chain's file is its cards, one after another, with no header. Numbers are big-endian, in two's
 complement, and codes are ASCII.
@@ -160,8 +164,8 @@ but only the calls that return.
 first that isn't a valid card is named. A chain is punched as just its cards, in order, and no two
 cards have the same bytes.
 
-**Proved of the command:** It flushes its last line before it exits with 0, 1 or 3. That a flush notices
-lost output is only tested.
+**Proved of the command:** `run` and `list` flush their last line before they exit with 0, 1 or 3. That a
+flush notices lost output is only tested.
 
 **Only tested:**
 - `lanes_are_right`: which loops go into lanes, that a pass there does what its cards do, that none

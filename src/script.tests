@@ -28,6 +28,12 @@ test windings {
   "a: bell\nwind a +0\nwind -2147483648 7" => [(-2, 0), (-2_147_483_648, 7)]
 }
 
+test "a label is measured from the branch's line, wherever the variable cards are written" {
+  expect windings("a: print | V0\nwind-if-zero a\n| test V1") == [(-2, -2)]
+  expect windings("a: print\nwind-if-zero a\n| print V0, test V1") == [(-2, -1)]
+  expect windings("a: print | V0\n| test V1\nwind-if-zero a") == [(-2, -3)]
+}
+
 fn mistake_in(text: Str) -> Text {
   _ = parse(text) catch mistake { return "{mistake.line_number}: {mistake.message}" }
   "none"
