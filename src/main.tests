@@ -124,6 +124,51 @@ test "punch writes nothing for a script with a mistake, and never over the scrip
   })
 }
 
+test "punch refuses a branch that may miss its label, and changes neither file" with scenarios {
+  lines = each(
+    "print\nwind end\n| print V1\nend: print | V2\nhalt\n| print V3\n",
+    "| test V0\nwind-if-zero end\nprint | V1\nend: print | V2\nhalt\n",
+    "| print V1\nwind end\nend: print | V2\nhalt\n",
+  )
+  with_tool(() => {
+    _ = run_bytes(doubling_operations, doubling_variables)
+    write_file("script", "set 11 | V1\nset 22 | V2\n{lines}")
+    punched = run_command("punch script ops vars")
+    expect punched.exit_code == 2 and punched.stdout == ""
+    expect punched.stderr.starts_with("brass-mill: script:4: ")
+    expect punched.stderr.contains("may miss its label")
+    expect read_file_bytes("ops") == doubling_operations
+    expect read_file_bytes("vars") == doubling_variables
+  })
+}
+
+test "spare cards under a branch are taken as used" with scenarios {
+  text = """
+    set 2 | V10
+    set 3 | V20
+    set 1 | V1
+    row: print | V10 keep
+    wind-if-nonzero row +0 | V20 keep
+    | print V20, test V30 keep
+    again: subtract
+    | first V10, second V1 keep, result V10
+    wind-if-nonzero again
+    | test V10 keep
+    bell
+    """
+  with_tool(() => {
+    expect run_script(text) == CommandResult {
+      stdout: """
+        0d 00:00:28  2
+        0d 00:00:52  3
+        0d 00:01:50  bell
+        finished after 55 turns: 1 minute 50 seconds at 30 turns a minute
+
+        """,
+    }
+  })
+}
+
 // The operations of either are in step with the variables of the other, and give a third answer.
 const old_script = "set 6 | V0\nset 2 | V1\nadd | V0 keep, V0, V2\nprint | V2"
 const new_script = "set 7 | V0\nset 3 | V1\nmultiply | V0, V1, V2\nprint | V2"
