@@ -13,9 +13,6 @@ own. README.md gives them. These are the choices that the owner is likeliest to 
   passed on both are added up.
 - **Are the chains loops?** No. Winding past either end stops the engine.
 - **What if an answer doesn't fit its column?** The engine stops. It doesn't drop the top digits.
-- **Should `punch` refuse a branch that may miss its label?** It doesn't. If an earlier operation's
-  variable cards are written below the branch, or its test card above it, the branch lands elsewhere,
-  and may still be in step. Refusing those would also refuse some decks that reuse cards on purpose.
 
 ## Rules that must always hold
 1. The same cards always give the same answers and bells, after the same number of turns, on any
@@ -30,6 +27,11 @@ own. README.md gives them. These are the choices that the owner is likeliest to 
 7. Bytes that aren't a valid card are refused, with the card's number, before the crank turns. Damage
    that makes another valid card isn't noticed.
 8. A `punch` that fails or is killed leaves the old deck, the new one, or one that `run` refuses.
+9. If `punch` accepts a script, every branch that's taken lands on its label on both chains, provided
+   that each branch takes a single label, no conditional branch has spare cards, and no variable card
+   is written between a label and the next operation or the script's end.
+10. A script that's accepted gives the same bytes as it always has, and whatever `list` prints can be
+    punched.
 
 ## Other rules
 - Cards are numbered from 1 on each chain. A chain that has run out is named by the number that its
@@ -46,7 +48,9 @@ own. README.md gives them. These are the choices that the owner is likeliest to 
 - Setting a column by hand takes no turns. If it's set twice, the last one counts.
 - A fault is explained on standard error. The last line, with the time, is still printed.
 - A script's lines end with LF or CR LF. A CR alone is a space, and doesn't end a comment.
-- `punch` doesn't ask that the chains be in step, so a faulty deck can be made on purpose.
+- Beyond refusing a branch that may miss its label, `punch` doesn't ask that the chains be in step.
+- `punch` reports one mistake: the first line that it can't read, or else the first branch that has no
+  such label, is too far, or may miss its label.
 - `punch` never replaces the script, and changes nothing if either file can't be created. If it's
   stopped later, or is given two names for one new file, the operation chain may be left as a line of
   text that says to punch it again.

@@ -92,7 +92,30 @@ place on both chains. A branch takes one label for both, or else a label or a di
 
 A card can only hold a distance, so `punch` measures to a label from the branch's own line. It takes
 the variable cards above that line as used, and the branch's test card as the next. If the variable
-chain will stand anywhere else, the branch misses its label, so give a distance for that chain.
+chain will stand anywhere else, the branch misses its label, so `punch` counts the cards first.
+
+An operation's **own cards** are the variable cards on its line and below it, up to the next
+operation. Only their count matters. A branch that takes a label for the variable chain, alone or as
+its second target, is refused if:
+- it's conditional, and has no card of its own; or
+- an operation above it has fewer cards of its own than it uses, or has more and isn't a branch; or
+- a variable card is written above the script's first operation.
+
+For the last two, `punch` looks back only to the nearest plain `wind` or `halt` above the branch. That
+operation, its own cards and everything above it don't count. The first such branch is reported, and
+neither file is changed:
+
+    brass-mill: deck.txt:4: this branch may miss its label, since the operation on line 3 uses 1 variable card, but has 0 of its own. Move the cards, or give a distance for the variable chain, perhaps +0
+
+That distance is a guess. It supposes that the chain is in place at the line that's named, and that
+the engine comes straight down from there. A branch with a distance for the variable chain is never
+refused by this rule, so a faulty deck can still be made on purpose.
+
+**Where a deck reuses cards, a branch that's accepted can still miss.** Spare cards under a branch, as
+in invoice.txt, are taken as used, though a loop may end before it has used them all. A branch is
+sure to land on its label if every branch in the script takes a single label, no conditional branch
+has spare cards, and no variable card is written between a label and the next operation or the
+script's end.
 
 ## Cards as bytes
 A chain's file is its cards, one after another, with no header. Numbers are big-endian, in two's
@@ -179,6 +202,8 @@ flush notices lost output is only tested.
   with a model that moves one card and one wheel at a time, with and without `--trace`, on columns all
   over the store, and for up to 20 million turns.
 - That the codes of the cards are the ones above, and that `punch` and `list` undo each other.
+- That branches land on their labels, and which ones `punch` refuses. The decks of generated scripts
+  are followed both ways at every branch, and the refusals are compared with a model of the rule.
 - What a `punch` leaves if it fails, is killed or loses power.
 - The wording of messages, the printed digits, the clock, scripts and the command line.
 

@@ -139,6 +139,11 @@ test "punch refuses a branch that may miss its label, and changes neither file" 
     expect punched.stderr.contains("may miss its label")
     expect read_file_bytes("ops") == doubling_operations
     expect read_file_bytes("vars") == doubling_variables
+
+    // With the distance that's suggested, the branch lands on `end: print | V2`.
+    guess = punched.stderr.words().last() else ""
+    mended = lines.replace(" end\n", " end {guess}\n")
+    expect run_script("set 11 | V1\nset 22 | V2\n{mended}").stdout.contains("  22\nfinished")
   })
 }
 

@@ -34,7 +34,7 @@ fn with_places(word: Str, places: Places) -> Text {
   if places == 0 { word } else { "{word} {places}" }
 }
 
-fn signed(distance: Int) -> Text {
+pub fn signed(distance: Int) -> Text {
   if distance < 0 { "{distance}" } else { "+{distance}" }
 }
 

@@ -4,10 +4,12 @@
 //   label: operation | variable card, variable card  # comment
 //
 // What's left of the bar goes on the operation chain, and what's right of it on the variable chain.
-// Nothing here asks that the chains be in step. That's for the engine to find.
+// A branch that may miss its label is refused, but whether the chains are in step is for the engine
+// to find.
 import ./cards { Condition, Deck, Operation, Role, Variable, Winding }
 import ./mill { Places }
 import ./notation
+import ./own_cards { Doubt, Tally }
 
 pub data Mistake { line_number: Int, message: Text }
 
@@ -30,6 +32,7 @@ type Draft {
   deck: Deck = Deck { operations: [], variables: [] },
   labels: Map<Text, Position> = Map(),
   branches: List<Branch> = [],
+  tally: Tally = Tally(),
 }
 
 pub fn parse(text: Str) -> Deck fails Mistake {
@@ -40,15 +43,29 @@ pub fn parse(text: Str) -> Deck fails Mistake {
     }
   }
 
+  first_doubt = draft.tally.finish()
   for branch in draft.branches {
     winding = winding_of(branch, draft.labels) catch problem {
       fail Mistake { line_number: branch.line_number, message: problem.message }
+    }
+
+    if first_doubt is some(doubt) and doubt.line_number == branch.line_number {
+      fail may_miss(doubt, winding)
     }
 
     draft.deck.operations[branch.at.operations] = :wind(branch.condition, winding)
   }
 
   take draft.deck
+}
+
+fn may_miss(doubt: Doubt, measured: Winding) -> Mistake {
+  guess = notation.signed(measured.variables + doubt.lag)
+  advice = "Move the cards, or give a distance for the variable chain, perhaps {guess}"
+  Mistake {
+    line_number: doubt.line_number,
+    message: "this branch may miss its label, since {doubt.reason()}. {advice}",
+  }
 }
 
 fn Draft.position(self) -> Position {
@@ -65,7 +82,9 @@ fn Draft.add_line(edit self, line: Str, line_number: Int) fails Problem {
   words = (after_colon else left).words().list()
   roles = if words.is_empty() { [] } else { cards.roles_for(@add_operation(words, line_number)) }
   if right is some(variables) and not variables.is_blank() {
-    @deck.variables.append(parse_variables(variables, roles))
+    written = parse_variables(variables, roles)
+    @tally.add_cards(written.size, line_number)
+    @deck.variables.append(written)
   }
 }
 
@@ -87,6 +106,7 @@ fn is_label(word: Str) -> Bool {
 fn Draft.add_operation(edit self, words: [Str], line_number: Int) -> Operation fails Problem {
   from words
 
+  var takes_label = false
   operation = if Condition.all.first_where(c => notation.wind_word(c) == words[0])
       is some(condition) {
     (operations_target, variables_target) = match words[1..] {
@@ -97,6 +117,7 @@ fn Draft.add_operation(edit self, words: [Str], line_number: Int) -> Operation f
       }
     }
 
+    takes_label = is_label(variables_target)
     @branches.push(Branch {
       line_number,
       condition,
@@ -110,6 +131,7 @@ fn Draft.add_operation(edit self, words: [Str], line_number: Int) -> Operation f
     parse_operation(words)
   }
 
+  @tally.add_operation(operation, takes_label, line_number)
   @deck.operations.push(operation)
   operation
 }

@@ -28,10 +28,8 @@ test windings {
   "a: bell\nwind a +0\nwind -2147483648 7" => [(-2, 0), (-2_147_483_648, 7)]
 }
 
-test "a label is measured from the branch's line, wherever the variable cards are written" {
+test "a label is measured from the branch's line, though its test card is below it" {
   expect windings("a: print | V0\nwind-if-zero a\n| test V1") == [(-2, -2)]
-  expect windings("a: print\nwind-if-zero a\n| print V0, test V1") == [(-2, -1)]
-  expect windings("a: print | V0\n| test V1\nwind-if-zero a") == [(-2, -3)]
 }
 
 fn mistake_in(text: Str) -> Text {
@@ -54,6 +52,48 @@ test mistake_in {
   "wind nowhere\nbell"      => `1: there's no label "nowhere"`
   "wind 3"                  => "1: wind takes a label, or a label or distance for each chain"
   "wind 2147483648 0"       => "1: 2147483648 is too far for one card to wind"
+}
+
+test "a branch that may miss its label is told which cards are out of place, and a distance" {
+  (text, line, reason, guess) = each(
+    (
+      "a: print\nwind-if-zero a\n| print V0, test V1",
+      2,
+      "the operation on line 1 uses 1 variable card, but has 0 of its own",
+      "-2",
+    ),
+    (
+      "a: print | V0\n| test V1\nwind-if-zero a",
+      3,
+      "the operation on line 1 uses 1 variable card, but has 2 of its own, down to line 2",
+      "-2",
+    ),
+    (
+      "bell\nwind-if-zero +0 a\na: print | V1",
+      2,
+      "the operation on line 2 uses 1 variable card, but has 0 of its own",
+      "-1",
+    ),
+    (
+      "\n| print V0\nwind a\na: print | V1",
+      3,
+      "line 2 has a variable card above the first operation",
+      "+1",
+    ),
+    (
+      "print\nhalt\nadd | first V0\nbell | print V1\nwind a\na:",
+      5,
+      "the operation on line 3 uses 3 variable cards, but has 1 of its own",
+      "-1",
+    ),
+  )
+  advice = "Move the cards, or give a distance for the variable chain, perhaps {guess}"
+  expect mistake_in(text) == "{line}: this branch may miss its label, since {reason}. {advice}"
+}
+
+test "a branch's mistakes come in the order of the script, and a missing label first" {
+  expect mistake_in("print\nwind a\na: wind nowhere").starts_with("2: this branch may miss")
+  expect mistake_in("print\nwind nowhere") == `2: there's no label "nowhere"`
 }
 
 test "a damaged script gives a deck or a mistake, and never a panic" (at: u16, byte: u8?) {
