@@ -174,6 +174,19 @@ test "spare cards under a branch are taken as used" with scenarios {
   })
 }
 
+test "a lone CR ends a comment, so the cards after it are punched" with scenarios {
+  with_tool(() => {
+    expect run_script("# Prints 3.\rset 3 | V0  # three\rprint | V0\r\nbell\r") == CommandResult {
+      stdout: """
+        0d 00:00:18  3
+        0d 00:00:22  bell
+        finished after 11 turns: 22 seconds at 30 turns a minute
+
+        """,
+    }
+  })
+}
+
 // The operations of either are in step with the variables of the other, and give a third answer.
 const old_script = "set 6 | V0\nset 2 | V1\nadd | V0 keep, V0, V2\nprint | V2"
 const new_script = "set 7 | V0\nset 3 | V1\nmultiply | V0, V1, V2\nprint | V2"
