@@ -96,6 +96,43 @@ test "a branch's mistakes come in the order of the script, and a missing label f
   expect mistake_in("print\nwind nowhere") == `2: there's no label "nowhere"`
 }
 
+table Ending | text: Str {
+  lf         | "\n"
+  cr_lf      | "\r\n"
+  cr         | "\r"
+}
+
+table Sample | text: Str {
+  empty      | ""
+  comment    | "# bell"
+  operation  | "set 3 | V0  # three"
+  bare       | "bell"
+  variables  | "| print V1"
+  label      | "a:"
+  branch     | "wind a"
+  mistake    | "whistle"
+}
+
+fn outcome(text: Str) -> (Deck?, Text) {
+  deck = parse(text) catch _ { return (none, mistake_in(text)) }
+  (deck, "")
+}
+
+test "line endings change neither the cards nor the mistake" (lines: List<(Sample, Ending)>) {
+  var plain = "", mixed = ""
+  for (sample, ending) in lines {
+    // An LF just after a CR is the rest of that line's ending, and starts no line of its own.
+    is_rest = mixed.ends_with("\r") and sample == :empty and ending == :lf
+    if not is_rest { plain.add("{sample.text}\n") }
+    mixed.add("{sample.text}{ending.text}")
+    expect outcome(mixed) == outcome(plain)
+  }
+}
+
+test "each line ending counts as one line" {
+  expect mistake_in("bell\r\r\n\n\r# c\rwhistle") == `6: "whistle" isn't an operation`
+}
+
 test "a damaged script gives a deck or a mistake, and never a panic" (at: u16, byte: u8?) {
   var bytes =
     copy "a: set -5 | V0\ndivide 3 | V0 keep, second V1, V2\nwind-if-zero a +1 | V2 # c".bytes
