@@ -30,8 +30,9 @@ own. README.md gives them. These are the choices that the owner is likeliest to 
 9. If `punch` accepts a script, every branch that's taken lands on its label on both chains, provided
    that each branch takes a single label, no conditional branch has spare cards, and no variable card
    is written between a label and the next operation or the script's end.
-10. A script that's accepted gives the same bytes as it always has, and whatever `list` prints can be
-    punched.
+10. A script gives the same cards, or the same mistake, whichever line endings it has.
+11. A script without a lone CR that's accepted gives the same bytes as it always has, and whatever
+    `list` prints can be punched.
 
 ## Other rules
 - Cards are numbered from 1 on each chain. A chain that has run out is named by the number that its
@@ -47,7 +48,6 @@ own. README.md gives them. These are the choices that the owner is likeliest to 
   a trace at the start.
 - Setting a column by hand takes no turns. If it's set twice, the last one counts.
 - A fault is explained on standard error. The last line, with the time, is still printed.
-- A script's lines end with LF or CR LF. A CR alone is a space, and doesn't end a comment.
 - Beyond refusing a branch that may miss its label, `punch` doesn't ask that the chains be in step.
 - `punch` reports one mistake: the first line that it can't read, or else the first branch that has no
   such label, is too far, or may miss its label.

@@ -81,7 +81,8 @@ wound past its start or its end.
 | Ringing the bell | 1 |
 
 ## Scripts
-Each line is `label: operation | variable cards  # comment`, and any part may be left out.
+Each line is `label: operation | variable cards  # comment`, and any part may be left out. A line
+ends with LF, CR LF or a lone CR, in any mixture.
 
     again:  multiply              | V0 keep, V0 keep, V2
             wind-if-nonzero again | V0 keep

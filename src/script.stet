@@ -36,10 +36,14 @@ type Draft {
 }
 
 pub fn parse(text: Str) -> Deck fails Mistake {
-  var draft = Draft {}
-  for index, line in text.trim_prefix("\u{feff}").lines() {
-    draft.add_line(line, index + 1) catch problem {
-      fail Mistake { line_number: index + 1, message: problem.message }
+  var draft = Draft {}, line_number = 0
+  for piece in text.trim_prefix("\u{feff}").lines() {
+    // `lines` splits at LF and CR LF, so any CR that's left is a line ending of its own.
+    for line in piece.split('\r') {
+      line_number += 1
+      draft.add_line(line, line_number) catch problem {
+        fail Mistake { line_number, message: problem.message }
+      }
     }
   }
 
