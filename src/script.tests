@@ -54,6 +54,18 @@ test mistake_in {
   "wind 2147483648 0"       => "1: 2147483648 is too far for one card to wind"
 }
 
+test "a distance is too far, and not a label, however many digits it has" {
+  expect mistake_in("wind +0 -99999999999999999999")
+    == "1: -99999999999999999999 is too far for one card to wind"
+
+  distance = each("", "+", "-") + each("9223372036854775809", "9".repeat(2000))
+  expect mistake_in(each("wind {distance} +0", "wind +0 {distance}"))
+    == "1: {distance} is too far for one card to wind"
+
+  expect mistake_in("wind +0 {distance}x") == "1: there's no label \"{distance}x\""
+  expect windings("wind +0 -{"0".repeat(30)}7") == [(0, -7)]
+}
+
 test "a branch that may miss its label is told which cards are out of place, and a distance" {
   (text, line, reason, guess) = each(
     (
