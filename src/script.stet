@@ -218,8 +218,17 @@ fn winding_of(branch: Branch, labels: Map<Text, Position>) -> Winding fails Prob
 
 fn distance(target: Str, labels: Map<Text, Position>, cards_to: fn(Position) -> Int) -> i32
     fails Problem {
-  count = target.to_int()
-    else labels.get(target).map(position => cards_to(position))
-    else fail Problem { message: "there's no label \"{target}\"" }
-  i32.of(count) else fail Problem { message: "{target} is too far for one card to wind" }
+  count = target.parse_int() catch error {
+    match error {
+      :too_large => fail too_far(target)
+      :malformed =>
+        cards_to(labels.get(target) else fail Problem { message: "there's no label \"{target}\"" })
+    }
+  }
+
+  i32.of(count) else fail too_far(target)
+}
+
+fn too_far(target: Str) -> Problem {
+  Problem { message: "{target} is too far for one card to wind" }
 }
