@@ -1,18 +1,7 @@
 # Notes
 
 ## Open questions
-SPEC.md is a short brief, so the card format, the size of the store and every price in turns are our
-own. README.md gives them. These are the choices that the owner is likeliest to want otherwise.
-
-- **What is "out of step"?** Each variable card is punched for a role, and each operation calls for
-  certain roles in order. The chains are out of step when the next variable card has another role,
-  or when one chain runs out while the other still needs it. A branch that lands on a *whole* other
-  group of the right roles is in step, since that's how one run of operation cards is reused on
-  other columns, which is the point of having two chains.
-- **Are the two chains wound at once?** No. One crank winds one and then the other, so the cards
-  passed on both are added up.
-- **Are the chains loops?** No. Winding past either end stops the engine.
-- **What if an answer doesn't fit its column?** The engine stops. It doesn't drop the top digits.
+None.
 
 ## Rules that must always hold
 1. The same cards always give the same answers and bells, after the same number of turns, on any
@@ -37,7 +26,13 @@ own. README.md gives them. These are the choices that the owner is likeliest to 
 ## Other rules
 - Cards are numbered from 1 on each chain. A chain that has run out is named by the number that its
   next card would have had, with "end of chain".
+- Being out of step goes by role. A branch that lands on a whole other group of the right roles is in
+  step, since that's how one run of operation cards is reused on other columns.
 - A `halt` finishes the run even if variable cards are left.
+- One crank winds one chain and then the other, so the cards passed on both are added up.
+- The chains aren't loops. Winding past either end stops the engine.
+- An answer that doesn't fit its column stops the engine. Its top digits aren't dropped.
+- The files have no header or checksum, since any operation chain may be run with any variable chain.
 - The first number is read before the second. So a column that's named twice gives zero the second
   time, unless the first read keeps it.
 - A card that jams the mill, or would wind a chain too far, is charged for being drawn and for its

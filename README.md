@@ -130,6 +130,9 @@ complement, and codes are ASCII.
 Anything else is refused, with the card's number, before the crank turns. There's no checksum, so
 damage that happens to make another valid card isn't noticed.
 
+Any operation chain may be run with any variable chain, and nothing marks two files as a pair. So a
+`punch` that overlaps another `punch`, or a `run`, on the same files can mix two decks.
+
 ## Speed
 | Load, on 4 cores with AVX-512 | Time | Memory | On one core |
 |-|-|-|-|
