@@ -27,10 +27,17 @@ pub type Tally {
 
 pub fn Tally.new() -> Tally { Tally {} }
 
-// `takes_label` says that it's a branch with a label for the variable chain.
-pub fn Tally.add_operation(edit self, operation: Operation, takes_label: Bool, line_number: Int) {
+// The operation uses `used` variable cards. `takes_label` says that it's a branch with a label for
+// the variable chain.
+pub fn Tally.add_operation(
+  edit self,
+  operation: Operation,
+  used: Size,
+  takes_label: Bool,
+  line_number: Int,
+) {
   @end_group()
-  @group = Group { operation, line_number, takes_label, used: cards.roles_for(operation).size }
+  @group = Group { operation, line_number, takes_label, used }
 }
 
 pub fn Tally.add_cards(edit self, count: Size, line_number: Int) {

@@ -84,7 +84,7 @@ fn Draft.add_line(edit self, line: Str, line_number: Int) fails Problem {
   if after_colon is not none { @add_label(before_colon.trim()) }
 
   words = (after_colon else left).words().list()
-  roles = if words.is_empty() { [] } else { cards.roles_for(@add_operation(words, line_number)) }
+  roles = if words.is_empty() { [] } else { @add_operation(words, line_number) }
   if right is some(variables) and not variables.is_blank() {
     written = parse_variables(variables, roles)
     @tally.add_cards(written.size, line_number)
@@ -107,7 +107,8 @@ fn is_label(word: Str) -> Bool {
     and word.bytes.all(c => c.is_letter() or c.is_digit() or c is '-' | '_')
 }
 
-fn Draft.add_operation(edit self, words: [Str], line_number: Int) -> Operation fails Problem {
+// Returns the roles of the variable cards that the operation uses.
+fn Draft.add_operation(edit self, words: [Str], line_number: Int) -> List<Role> fails Problem {
   from words
 
   var takes_label = false
@@ -135,9 +136,10 @@ fn Draft.add_operation(edit self, words: [Str], line_number: Int) -> Operation f
     parse_operation(words)
   }
 
-  @tally.add_operation(operation, takes_label, line_number)
+  roles = cards.roles_for(operation)
+  @tally.add_operation(operation, roles.size, takes_label, line_number)
   @deck.operations.push(operation)
-  operation
+  roles
 }
 
 fn parse_operation(words: [Str]) -> Operation fails Problem {
