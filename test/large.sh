@@ -27,6 +27,22 @@ grep -q '^gave up after 200,000,200,000 turns' out
 cmp ops ops2
 cmp vars vars2
 
+tr '\n' '\r' < listed.txt > returns.txt
+timeout 30 "$PROGRAM" punch returns.txt ops3 vars3
+cmp ops ops3
+cmp vars vars3
+
+# One card that's missing puts a branch in doubt, however many lines and branches come between.
+{
+  echo 'top: print'
+  awk 'BEGIN { for (i = 0; i < 500000; i++) print "wind-if-zero top +0 | V1" }'
+  echo 'wind top'
+} > long.txt
+code=0
+timeout 30 "$PROGRAM" punch long.txt ops vars 2> err || code=$?
+[ "$code" = 2 ]
+grep -q '^brass-mill: long.txt:500002: .*may miss its label.* line 1 ' err
+
 # This loop is too long for a plan, so the express and the engine take it over from each other.
 {
   printf 'set 1 | V1\ntop:\n'
