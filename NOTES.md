@@ -1,7 +1,9 @@
 # Notes
 
 ## Open questions
-None.
+- A card that's out of step is traced, but makes no turn. By a rota, its trace line is dated when its
+  first turn would have begun. If that's in the next shift, it's later than the last line's ending,
+  which is the end of the last turn that was made. Should that trace line take the ending's time?
 
 ## Rules that must always hold
 1. The same cards always give the same answers and bells, after the same number of turns, on any
@@ -22,6 +24,10 @@ None.
 10. A script gives the same cards, or the same mistake, whichever line endings it has.
 11. A script without a lone CR that's accepted gives the same bytes as it always has, and whatever
     `list` prints can be punched.
+12. By a rota, every turn falls in a shift that's worked, and not before `start`. No working minute is
+    skipped or used twice, so times never go backward.
+13. Apart from the limit that `until` sets, a rota changes no answer, bell, fault, column or count of
+    turns.
 
 ## Other rules
 - Cards are numbered from 1 on each chain. A chain that has run out is named by the number that its
@@ -49,3 +55,9 @@ None.
 - `punch` never replaces the script, and changes nothing if either file can't be created. If it's
   stopped later, or is given two names for one new file, the operation chain may be left as a line of
   text that says to punch it again.
+- A rota's words are in lower case, and its dates and times have all their digits: `08:00`, not `8:00`.
+- A range of days that begins and ends on the same day, such as `mon-mon`, is that one day.
+- A shift that overlaps several above it is reported with the first of them. Shifts may not overlap even
+  on dates that are closed.
+- Shifts also begin on the eve of 0001-01-01, so a night shift can be under way on that morning.
+- A bad chain is reported before a bad rota.
