@@ -8,6 +8,7 @@ import ./loops
 import ./mill { Number, max_number }
 import ./script
 import ./store { Store }
+import ./text_file { Mistake }
 
 with Stdout, Console = FakeStdout.new()
 
@@ -156,7 +157,7 @@ test "a run of cards can be longer than a block" {
 }
 
 // Returns how many loops the plan has for lanes.
-fn compare_loops(seed: u64, generate: fn(edit random.Rng) -> Job fails script.Mistake) -> Int {
+fn compare_loops(seed: u64, generate: fn(edit random.Rng) -> Job fails Mistake) -> Int {
   var rng = random.new(seed)
   job = generate(edit rng).scattered(edit rng)
   _ = compare(job.deck, job.columns, 300_000, Tuning { stretch_cards: 1 + rng.below(900) })

@@ -10,8 +10,9 @@ import ./mill { Number }
 import ./notation
 import ./printer { Entry, Printer, flush }
 import ./report { Pace }
-import ./script { Mistake }
+import ./script
 import ./store { Store }
+import ./text_file { Mistake }
 
 // Emulates a crank-driven calculating engine that's run by two chains of punched cards.
 type Command =

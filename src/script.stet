@@ -10,11 +10,7 @@ import ./cards { Condition, Deck, Operation, Role, Variable, Winding }
 import ./mill { Places }
 import ./notation
 import ./own_cards { Doubt, Tally }
-
-pub data Mistake { line_number: Int, message: Text }
-
-// A mistake whose line isn't known yet.
-type Problem { message: Text }
+import ./text_file { Mistake, Problem }
 
 // A place on each chain, as the count of the cards before it.
 data Position { operations: Size, variables: Size }
@@ -36,15 +32,9 @@ type Draft {
 }
 
 pub fn parse(text: Str) -> Deck fails Mistake {
-  var draft = Draft {}, line_number = 0
-  for piece in text.trim_prefix("\u{feff}").lines() {
-    // `lines` splits at LF and CR LF, so any CR that's left is a line ending of its own.
-    for line in piece.split('\r') {
-      line_number += 1
-      draft.add_line(line, line_number) catch problem {
-        fail Mistake { line_number, message: problem.message }
-      }
-    }
+  var draft = Draft {}
+  for at, line in text_file.lines(text) {
+    draft.add_line(line, at + 1) catch problem { fail problem.on_line(at + 1) }
   }
 
   first_doubt = draft.tally.finish()
@@ -79,7 +69,7 @@ fn Draft.position(self) -> Position {
 fn Draft.add_line(edit self, line: Str, line_number: Int) fails Problem {
   from line
 
-  (left, right) = line.cut('#').0.cut('|')
+  (left, right) = line.cut('|')
   (before_colon, after_colon) = left.cut(':')
   if after_colon is not none { @add_label(before_colon.trim()) }
 
