@@ -5,15 +5,15 @@
 //   shift fri 22:00-06:00 rpm 20
 //   closed 1851-06-09
 //   until 1851-10-11 17:00
-import ./calendar { MinuteOfDay, WrittenDay, minutes_in_day }
+import ./calendar { Day, MinuteOfDay, WrittenDay, minutes_in_day }
 import ./report { Pace }
 import ./text_file { Mistake, Problem }
 
 pub data Rota {
   start: DateTime,
   until: DateTime?,
-  week: [List<Shift>; 7],    // The shifts that begin on each day from Monday on, in order.
-  closed: List<WrittenDay>,  // These are in order, with no repeats.
+  week: [List<Shift>; 7],  // The shifts that begin on each day from Monday on, in order.
+  closed: List<Day>,       // These are in order, with no repeats.
 }
 
 pub data DateTime { day: WrittenDay, minute: MinuteOfDay }
@@ -30,7 +30,7 @@ type Draft {
   start: DateTime? = none,
   until: DateTime? = none,
   week: [List<Shift>; 7] = [[], [], [], [], [], [], []],
-  closed: List<WrittenDay> = [],
+  closed: List<Day> = [],
   // For each minute of the week, the line of the shift that has it.
   taken_by: List<Int?> = List.filled(minutes_in_week, none),
 }
