@@ -5,9 +5,9 @@ import ./cards { Deck }
 import ./engine { Engine, TurnLimit }
 import ./plan { Plan, Position }
 import ./printer { Entry, Printer, flush }
-import ./report { Pace }
 import ./rules { Line, Machine, delayed }
 import ./stretch { State, Stretch, lanes_are_right, lines_of }
+import ./timing { Timing }
 
 // These change how fast a run is, and never what it does.
 pub data Tuning {
@@ -25,7 +25,7 @@ pub fn run(
   edit machine: Engine,
   deck: Deck,
   limit: TurnLimit,
-  pace: Pace,
+  timing: Timing,
   tuning: Tuning,
 ) -> ProofOnly<List<Line>> {
   spec origin = (old machine).machine()
@@ -40,7 +40,7 @@ pub fn run(
   claim never uses Stdout except [Progress.print]
 
   plan = plan_for(machine, deck, tuning)
-  var progress = Progress { state: State(machine), turns: machine.turns, printer: Printer(pace) }
+  var progress = Progress { state: State(machine), turns: machine.turns, printer: Printer(timing) }
   prove progress.state.machine(plan).columns == origin.columns
   with Spares = SpareLists {}, Brake = BrakeLever {} {
     var stretches = 0

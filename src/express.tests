@@ -9,6 +9,7 @@ import ./mill { Number, max_number }
 import ./script
 import ./store { Store }
 import ./text_file { Mistake }
+import ./report
 
 with Stdout, Console = FakeStdout.new()
 
@@ -49,7 +50,7 @@ fn compare(
   for threads_after in thread_choices {
     var machine = start
     written = Stdout.out.size
-    _ = run(edit machine, deck, limit, 60, Tuning { ..tuning, threads_after })
+    _ = run(edit machine, deck, limit, :nonstop(60), Tuning { ..tuning, threads_after })
     expect finish(machine, deck, limit, Stdout.out[written..].utf8_lossy()) == expected
     turns_left = max(turns_left, expected.machine.turns - machine.turns)
   }

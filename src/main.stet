@@ -3,6 +3,7 @@ import cli
 import io
 import system
 import ./cards { Column, Damage, Deck }
+import ./diary { Diary }
 import ./engine { Chain, Engine, Fault, TurnLimit }
 import ./express
 import ./listing
@@ -10,9 +11,11 @@ import ./mill { Number }
 import ./notation
 import ./printer { Entry, Printer, flush }
 import ./report { Pace }
+import ./rota { Incomplete }
 import ./script
 import ./store { Store }
 import ./text_file { Mistake }
+import ./timing { Timing }
 
 // Emulates a crank-driven calculating engine that's run by two chains of punched cards.
 type Command =
@@ -26,6 +29,7 @@ type Command =
 data RunOptions {
   presets: List<Preset>,  // set a column by hand before the run
   rpm: Pace = 30,         // turns of the crank in a minute
+  rota: cli.File?,        // crank only in this file's shifts, and date each line
   max_turns: TurnLimit?,  // draw no more cards after this many turns
   trace: Bool,            // print each card as it's drawn
   columns: Bool,          // print the columns that aren't at zero when the engine stops
@@ -47,7 +51,7 @@ Preset is FromText {
 }
 
 Command is cli.Cli
-RunOptions is cli.Cli { presets as "--set COLUMN=N" }
+RunOptions is cli.Cli { presets as "--set COLUMN=N", rota as "--rota FILE" }
 
 table Ending | words: Str | exit_code: u8 {
   finished   | "finished" | 0
@@ -105,7 +109,7 @@ fn perform(command: Command) -> u8 {
 
 fn punch(source: cli.File, operations: Path, variables: Path) {
   deck = script.parse(io.read_text(source.path())) catch Mistake(mistake) {
-    fail BadFile { message: "{source.text()}:{mistake.line_number}: {mistake.message}" }
+    fail mistaken(source, mistake)
   }
 
   refuse_same_file(source.path(), operations)
@@ -156,12 +160,30 @@ fn damaged(file: cli.File, chain: Chain, damage: Damage) -> BadFile {
   BadFile { message: "{file.text()}: {card} {damage.flaw.message}" }
 }
 
+fn mistaken(file: cli.File, mistake: Mistake) -> BadFile {
+  BadFile { message: "{file.text()}:{mistake.line_number}: {mistake.message}" }
+}
+
+fn read_timing(options: RunOptions) -> Timing {
+  file = options.rota else return :nonstop(options.rpm)
+  text = io.read_text(file.path())
+  parsed = rota.parse(text, options.rpm) catch e {
+    fail match e {
+      Mistake(mistake) => mistaken(file, mistake)
+      Incomplete(incomplete) => BadFile { message: "{file.text()}: {incomplete.message}" }
+    }
+  }
+
+  :by_rota(Frozen.of(Diary(parsed)))
+}
+
 fn run(deck: Deck, options: RunOptions) -> Ending {
+  timing = read_timing(options)
   var store = Store()
   for preset in options.presets { _ = store.write(preset.column, preset.number) }
 
   var machine = Engine(store)
-  ending = crank(edit machine, deck, options) catch Fault(fault) {
+  ending = crank(edit machine, deck, timing, options) catch Fault(fault) {
     flush()
     complain(report.fault_text(fault, machine, deck))
     Ending.fault
@@ -173,18 +195,18 @@ fn run(deck: Deck, options: RunOptions) -> Ending {
     }
   }
 
-  Console.print("{ending.words} after {report.cranking(machine.turns, options.rpm)}")
+  Console.print("{ending.words} after {timing.summary(machine.turns)}")
   ending
 }
 
 // Prints each answer and bell as it comes, until the engine stops.
-fn crank(edit machine: Engine, deck: Deck, options: RunOptions) -> Ending {
-  limit = options.max_turns else mill.max_number
-  var printer = Printer(options.rpm), flush_at = turns_between_flushes
+fn crank(edit machine: Engine, deck: Deck, timing: Timing, options: RunOptions) -> Ending {
+  limit = min(options.max_turns else mill.max_number, timing.turn_limit())
+  var printer = Printer(timing), flush_at = turns_between_flushes
   var express_at = 0, rest = first_express_rest
   loop {
     if not options.trace and machine.turns >= express_at {
-      _ = express.run(edit machine, deck, limit, options.rpm, express.Tuning.for_this_computer())
+      _ = express.run(edit machine, deck, limit, timing, express.Tuning.for_this_computer())
       express_at = machine.turns + rest
       rest *= 4
     }
@@ -196,7 +218,7 @@ fn crank(edit machine: Engine, deck: Deck, options: RunOptions) -> Ending {
 
     if options.trace and machine.turns < limit and machine.operation_at < deck.operations.size {
       line = listing.line(deck, machine.operation_at, machine.variable_at)
-      Console.print("{report.clock(machine.turns, options.rpm)}  {line}")
+      Console.print("{timing.drawn_at(machine.turns)}  {line}")
     }
 
     // Every card takes a turn or more, so a pause after one turn comes after a single card.

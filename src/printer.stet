@@ -1,19 +1,20 @@
 // Sets answers and bells as lines of output. A table can have millions of rows, so this writes
-// eight digits at a time into one buffer. report.clock and report.decimal say what the lines have
-// to be.
+// eight digits at a time into one buffer. report.clock, Instant.text and report.decimal say what
+// the lines have to be.
 import io
+import ./calendar { Instant, seconds_in_day }
 import ./mill { Number, Places }
-import ./report { Pace }
+import ./timing { Timing }
 
 // An answer, or a bell if it has no places. The turns are counted from the start of its batch.
 pub data Entry { turns: Int, number: Number = 0, places: Places? = none }
 
-pub type Printer { pace: Pace, buffer: List<u8> = [] }
+pub type Printer { timing: Timing, buffer: List<u8> = [] }
 
-// The longest line has 49 bytes, and a store may write up to 7 past the digits that it's for.
-const line_room = 56
+// The longest line has 60 bytes, and a store may write up to 7 past the digits that it's for.
+const line_room = 67
 
-pub fn Printer.new(pace: Pace) -> Printer { Printer { pace } }
+pub fn Printer.new(timing: Timing) -> Printer { Printer { timing } }
 
 // Prints a line for each entry of a batch that began after `start` turns.
 pub fn Printer.print(edit self, start: Int, entries: [Entry]) {
@@ -29,16 +30,28 @@ pub fn flush() {
 
 fn Printer.lines(edit self, start: Int, entries: [Entry]) -> edit [u8] {
   @buffer.grow_to(entries.size * line_room, 0)
-  size = put_lines(edit @buffer, @pace, start, entries)
+  size = match @timing {
+    :nonstop(pace) => put_lines(edit @buffer, entries, (edit line, turns) => {
+      put_clock(edit line, u64(start + turns), u64(pace))
+    })
+    :by_rota(dates) => put_lines(edit @buffer, entries, (edit line, turns) => {
+      put_instant(edit line, dates.last_ends(start + turns))
+    })
+  }
+
   @buffer[..size]
 }
 
 // This and the functions below return where their bytes end.
-fn put_lines(edit out: [u8], pace: Pace, start: Int, entries: [Entry]) -> Size {
+inline fn put_lines(
+  edit out: [u8],
+  entries: [Entry],
+  put_time: fn(edit [u8], Int) -> Size,
+) -> Size {
   var size: Size = 0
   for entry in entries {
     edit line = out[size..size + line_room]
-    var at = put_clock(edit line, u64(start + entry.turns), u64(pace))
+    var at = put_time(edit line, entry.turns)
     if entry.places is some(places) {
       at = put_decimal(edit line, at, entry.number, places)
     } else {
@@ -53,22 +66,40 @@ fn put_lines(edit out: [u8], pace: Pace, start: Int, entries: [Entry]) -> Size {
   size
 }
 
-const seconds_in_day = 24 * 60 * 60
+const blank_date = "-00-00  ".bytes.load_le64(0)
 const blank_clock = "00:00:00".bytes.load_le64(0)
 
-// Writes the time, and the two spaces after it.
 inline fn put_clock(edit line: [u8], turns: u64, pace: u64) -> Size {
   (days, seconds) = days_and_seconds(turns, pace)
   at = put_whole(edit line, 0, days)
+  line.store_le16(at, 0x2064)  // "d "
+  put_time_of_day(edit line, at + 2, seconds)
+}
 
+inline fn put_instant(edit line: [u8], instant: Instant) -> Size {
+  date = calendar.date_of(instant.day)
+  line[..3].copy_from(calendar.weekday_names[instant.day % 7])
+  line[3] = ' '
+  at = if date.year < 10_000 {
+    line.store_le64(4, four_digits[date.year] | eight_zeros)
+    8
+  } else {
+    put_whole(edit line, 4, u64(date.year))
+  }
+
+  line.store_le64(at, blank_date | eight_digits(u64(date.month * 100_000 + date.day * 100)))
+  put_time_of_day(edit line, at + 7, u32(instant.second))
+}
+
+// Writes the two spaces after it too.
+inline fn put_time_of_day(edit line: [u8], at: Size, seconds: u32) -> Size {
   // Hours, minutes and seconds sit three bytes apart, and are split into digits together.
   minutes = seconds / 60
   fields = u64(minutes / 60) | (u64(minutes % 60) << 24) | (u64(seconds % 60) << 48)
   tens = ((fields * 103) >> 10) & 0x000f_0000_0f00_000f
-  line.store_le16(at, 0x2064)  // "d "
-  line.store_le64(at + 2, blank_clock | tens | ((fields - tens * 10) << 8))
-  line.store_le16(at + 10, 0x2020)
-  at + 12
+  line.store_le64(at, blank_clock | tens | ((fields - tens * 10) << 8))
+  line.store_le16(at + 8, 0x2020)
+  at + 10
 }
 
 inline fn days_and_seconds(turns: u64, pace: u64) -> (u64, u32) {

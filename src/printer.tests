@@ -1,24 +1,41 @@
 import random
+import ./diary { Diary }
+import ./report
+import ./rota
 
-fn plain_lines(pace: Pace, start: Int, entries: [Entry]) -> Text {
+fn plain_time(timing: Timing, turns: Int) -> Text {
+  match timing {
+    :nonstop(pace) => report.clock(turns, pace)
+    :by_rota(dates) => "{dates.last_ends(turns)}"
+  }
+}
+
+fn plain_lines(timing: Timing, start: Int, entries: [Entry]) -> Text {
   lines = entries.map(entry => {
     text = entry.places.map(places => report.decimal(entry.number, places)) else "bell"
-    "{report.clock(start + entry.turns, pace)}  {text}\n"
+    "{plain_time(timing, start + entry.turns)}  {text}\n"
   })
 
   lines.join("")
 }
 
 fn expect_plain_lines(edit printer: Printer, start: Int, entries: [Entry]) {
-  expected = plain_lines(printer.pace, start, entries)
+  expected = plain_lines(printer.timing, start, entries)
   expect printer.lines(start, entries).utf8() == expected
 }
 
 fn any_size(edit rng: random.Rng) -> Int { rng.below(10.pow(1 + rng.below(18))) }
 
+// Times a pace without a rota, or by one that's worked for a minute a week, or all the time.
+fn each_timing(pace: report.Pace) -> Timing {
+  shift = each("", "mon 23:59-00:00", "mon-sun 00:00-00:00")
+  if shift == "" { return :nonstop(pace) }
+  :by_rota(Frozen.of(Diary(rota.parse("start 0001-01-01 00:00\nshift {shift}", pace))))
+}
+
 test "lines are what the plain functions give, batch after batch" (seed: u64) {
   var rng = random.new(seed)
-  var printer = Printer(1 + any_size(edit rng))
+  var printer = Printer(each_timing(1 + any_size(edit rng)))
   for _ in 0..4 {
     entries = List.filled_by(rng.below(20), _ => Entry {
       turns: any_size(edit rng),
@@ -31,7 +48,7 @@ test "lines are what the plain functions give, batch after batch" (seed: u64) {
 }
 
 test "lines are right on both sides of each power of ten" {
-  var printer = Printer(each(1, 7, 30, Int.max_value()))
+  var printer = Printer(each_timing(each(1, 7, 30, Int.max_value())))
   for power in mill.powers_of_ten {
     for size in [power - 1, min(power, mill.max_number)] {
       entries = List.filled_by(20, n => Entry { turns: size, number: -size, places: Places.of(n) })
@@ -41,7 +58,15 @@ test "lines are right on both sides of each power of ten" {
 }
 
 test "every group of four digits, and every hour, minute and second" {
-  var printer = Printer(60)
+  var printer = Printer(each_timing(60))
   entries = List.filled_by(10_000, n => Entry { turns: n * 11, number: n * 10_001, places: 0 })
   expect_plain_lines(edit printer, 0, entries)
+}
+
+test "every date of a year, and years of each length" {
+  var printer = Printer(each_timing(1))
+  days_apart = each(1, 4000)
+  expect_plain_lines(edit printer, 0, List.filled_by(1500, n => Entry {
+    turns: n * days_apart * 1440,
+  }))
 }

@@ -1,5 +1,7 @@
 // The words for what the engine did: its answers, the time that it took and why it stopped.
+import ./calendar { Instant }
 import ./cards { Deck }
+import ./diary { Worked }
 import ./engine { Chain, Engine, Fault }
 import ./mill { Number, Places }
 import ./notation
@@ -12,13 +14,11 @@ data Elapsed { days: Int, hours: Int, minutes: Int, seconds: Int }
 
 // Drops any part of a second.
 fn elapsed(turns: Int, pace: Pace) -> Elapsed {
-  minutes = turns / pace
-  Elapsed {
-    days: minutes / (24 * 60),
-    hours: minutes / 60 % 24,
-    minutes: minutes % 60,
-    seconds: Int(i128(turns % pace) * 60 / pace),
-  }
+  Elapsed(turns / pace, Int(i128(turns % pace) * 60 / pace))
+}
+
+fn Elapsed.new(minutes: Int, seconds: Int) -> Elapsed {
+  Elapsed { days: minutes / (24 * 60), hours: minutes / 60 % 24, minutes: minutes % 60, seconds }
 }
 
 // The time since the cranking began, as in "2d 07:05:30".
@@ -29,7 +29,18 @@ pub fn clock(turns: Int, pace: Pace) -> Text {
 
 // As in "150 turns: 5 minutes at 30 turns a minute".
 pub fn cranking(turns: Int, pace: Pace) -> Text {
-  time = elapsed(turns, pace)
+  length = length_text(elapsed(turns, pace))
+  "{counted(turns, "turn")}: {length} at {counted(pace, "turn")} a minute"
+}
+
+// As in "150 turns: 5 minutes of cranking in 1 shift, ending Thu 1851-05-01 08:05:00".
+pub fn cranking_in_shifts(turns: Int, worked: Worked, ending: Instant) -> Text {
+  length = length_text(Elapsed(worked.minutes, worked.seconds))
+  shifts = counted(worked.shifts, "shift")
+  "{counted(turns, "turn")}: {length} of cranking in {shifts}, ending {ending}"
+}
+
+fn length_text(time: Elapsed) -> Text {
   units = [
     (time.days, "day"),
     (time.hours, "hour"),
@@ -37,8 +48,7 @@ pub fn cranking(turns: Int, pace: Pace) -> Text {
     (time.seconds, "second"),
   ]
   parts = units.filter(((count, _)) => count > 0).map(((count, unit)) => counted(count, unit))
-  length = if parts.is_empty() { "0 seconds" } else { parts.join(" ") }
-  "{counted(turns, "turn")}: {length} at {counted(pace, "turn")} a minute"
+  if parts.is_empty() { "0 seconds" } else { parts.join(" ") }
 }
 
 fn counted(count: Int, noun: Str) -> Text {
