@@ -328,16 +328,25 @@ table expected_ending(end: Str) -> (Text, Int) {
   else       => ("stopped", 1)
 }
 
-test "a run prints what the model does, with or without a trace" (seed: u64) with scenarios {
-  var rng = random.new(seed)
+fn any_job(edit rng: random.Rng) -> Job {
   columns = List.filled_by(4, _ => likely.any_number(edit rng, 12))
-  job = Job { deck: likely.deck(edit rng), columns }.scattered(edit rng)
-  limit = rng.below(1500)
+  Job { deck: likely.deck(edit rng), columns }.scattered(edit rng)
+}
+
+fn options_for(job: Job, limit: Int) -> Text {
   var options = "--columns --max-turns {limit}"
   for column, number in job.columns {
     if number != 0 { options.add(" --set V{column}={number}") }
   }
 
+  options
+}
+
+test "a run prints what the model does, with or without a trace" (seed: u64) with scenarios {
+  var rng = random.new(seed)
+  job = any_job(edit rng)
+  limit = rng.below(1500)
+  options = options_for(job, limit)
   outcome = model.by_model(job.deck, job.columns, limit)
   with_tool(() => {
     operations = cards.punch_operations(job.deck.operations)
@@ -463,6 +472,61 @@ test "a run of no turns ends at start" with scenarios {
       exit_code: 3,
       stdout: "gave up after 0 turns: 0 seconds of cranking in 0 shifts, ending Fri 9999-01-01 00:00:00\n",
     }
+  })
+}
+
+test "an until that isn't after start allows no turn" with scenarios {
+  until = each("1851-05-03 17:59", "1851-05-03 17:58", "0001-01-01 00:00")
+  with_tool(() => {
+    expect squares_by_rota("{week_rota}until {until}") == CommandResult {
+      exit_code: 3,
+      stdout: "gave up after 0 turns: 0 seconds of cranking in 0 shifts, ending Sat 1851-05-03 17:59:00\n",
+    }
+  })
+}
+
+test "a card that's out of step is traced when its first turn would have begun" with scenarios {
+  with_tool(() => {
+    write_file("rota", week_rota)
+    stopped = run_script("bell\nprint", "--rota rota --rpm 2 --trace")
+    expect stopped.exit_code == 1
+    expect stopped.stdout.lines()[2].starts_with("Mon 1851-05-05 08:00:00  print ")
+    expect stopped.stdout.lines()[3]
+      == "stopped after 2 turns: 1 minute of cranking in 1 shift, ending Sat 1851-05-03 18:00:00"
+  })
+}
+
+fn without_times(ran: CommandResult) -> CommandResult {
+  lines = ran.stdout.lines().map(line => line.cut_text("  ").1 else line.cut(':').0)
+  CommandResult { ..ran, stdout: lines.join("\n") }
+}
+
+test "a rota changes only the times, which never go back, and the limit" (seed: u64)
+    with scenarios {
+  var rng = random.new(seed)
+  job = any_job(edit rng)
+  (limit, days) = (rng.below(1500), rng.below(30))
+  flags = if rng.below(2) == 0 { "--trace" } else { "" }
+
+  // Each day has room for 3 * 7 + 30 turns.
+  text = """
+    start 1851-05-01 12:00
+    shift mon-sun 23:58-00:01 rpm 7
+    shift mon-sun 00:01-00:02
+    until 1851-05-{(1 + days).zero_pad(2)} 12:00
+    """
+  with_tool(() => {
+    plain = run_bytes(
+      cards.punch_operations(job.deck.operations),
+      cards.punch_variables(job.deck.variables),
+      "{options_for(job, min(limit, days * 51))} {flags}",
+    )
+    write_file("rota", text)
+    dated = run_command("run ops vars --rota rota {options_for(job, limit)} {flags}")
+    expect without_times(dated) == without_times(plain)
+
+    timed_lines = dated.stdout.lines().filter(line => line.contains("  "))
+    expect timed_lines.map(line => line[4..23]).is_sorted()
   })
 }
 
