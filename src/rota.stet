@@ -12,13 +12,27 @@ import ./text_file { Mistake, Problem }
 pub data Rota {
   start: DateTime,
   until: DateTime?,
-  week: [List<Shift>; 7],  // The shifts that begin on each day from Monday on, in order.
-  closed: List<Day>,       // These are in order, with no repeats.
+  week: [List<Shift>; 7],  // The shifts that begin on each day, from Monday on.
+  closed: List<Day>,
+}
+  where week.any(shifts => not shifts.is_empty()),
+    every at in 1..closed.size { closed[at - 1] < closed[at] },
+    every weekday in 0..7 { are_apart(week[weekday], week[(weekday + 1) % 7]) }
+
+// Each of a day's shifts ends by the time that the next begins.
+fn are_apart(today: [Shift], tomorrow: [Shift]) -> Bool {
+  (every at in 1..today.size { today[at - 1].ends() <= today[at].begins })
+    and (today.is_empty()
+      or tomorrow.is_empty()
+      or today[today.size - 1].ends() <= minutes_in_day + tomorrow[0].begins)
 }
 
 pub data DateTime { day: WrittenDay, minute: MinuteOfDay }
 pub data Shift { begins: MinuteOfDay, minutes: ShiftLength, pace: Pace }
 pub type ShiftLength = Int where 1 <= it <= minutes_in_day
+
+// This counts from the same midnight as `begins`.
+pub fn Shift.ends(self) -> Int { @begins + @minutes }
 
 // A rota lacks a line that it has to have.
 pub data Incomplete { message: Text }
