@@ -119,7 +119,6 @@ pub proof fn no_working_time_is_skipped(diary: Diary, place: Place) {
   claim turns >= 0
   claim if turns <= Int.max_value() and diary.place_after(turns) returns found { found == place }
 
-  prove rota_rules.is_counted_right(given, given.start, diary.first, place)
   if turns <= Int.max_value() and diary.place_after(turns) returns found {
     rota_rules.no_two_turns_share_a_number(given, found, place)
   }

@@ -41,7 +41,7 @@ pub spec fn second_of(rota: Rota, place: Place, turns: Int) -> Int {
   (place.day * minutes_in_day + shift.begins) * 60 + turns * 60 / shift.pace
 }
 
-pub proof fn days_add_up(rota: Rota, early: Int, late: Int) {
+proof fn days_add_up(rota: Rota, early: Int, late: Int) {
   require 0 <= early < late
   claim room_before(rota, early) + room(shifts_on(rota, early)) <= room_before(rota, late)
   decreases late
@@ -49,12 +49,7 @@ pub proof fn days_add_up(rota: Rota, early: Int, late: Int) {
   if early < late - 1 { days_add_up(rota, early, late - 1) }
 }
 
-pub proof fn one_more_shift(shifts: [Shift], at: Int) {
-  require 0 <= at < shifts.size
-  claim room(shifts[..at + 1]) == room(shifts[..at]) + shifts[at].minutes * shifts[at].pace
-}
-
-pub proof fn shifts_add_up(shifts: [Shift], early: Int, late: Int) {
+proof fn shifts_add_up(shifts: [Shift], early: Int, late: Int) {
   require 0 <= early < late <= shifts.size
   claim room(shifts[..early]) + shifts[early].minutes * shifts[early].pace <= room(shifts[..late])
   decreases late
@@ -62,7 +57,7 @@ pub proof fn shifts_add_up(shifts: [Shift], early: Int, late: Int) {
   if early < late - 1 { shifts_add_up(shifts, early, late - 1) }
 }
 
-pub proof fn shifts_are_in_order(rota: Rota, weekday: Int, early: Int, late: Int) {
+proof fn shifts_are_in_order(rota: Rota, weekday: Int, early: Int, late: Int) {
   require 0 <= weekday < 7 and 0 <= early < late < rota.week[weekday].size
   claim rota.week[weekday][early].ends() <= rota.week[weekday][late].begins
   decreases late
@@ -81,6 +76,7 @@ proof fn numbers_rise(rota: Rota, a: Place, b: Place) {
 
   shifts = shifts_on(rota, a.day)
   if a.day < b.day {
+    // `a` is within its own day's room, and all of that comes before `b`'s day.
     shifts_add_up(shifts, a.index, shifts.size)
     days_add_up(rota, a.day, b.day)
   } else if a.day == b.day and a.index < b.index {
@@ -164,21 +160,13 @@ pub proof fn only_the_last_is_under_way(rota: Rota, weekday: Int, minutes: Int, 
   claim if shifts.size > 0 and shifts[shifts.size - 1].ends() <= minutes { count == room(shifts) }
 
   if begun > 0 {
-    one_more_shift(shifts, begun - 1)
-    shifts_add_up(shifts, begun - 1, shifts.size)
     prove room(shifts[..begun - 1]) <= count <= room(shifts[..begun])
   }
 
-  prove every at in 0..begun - 1 { has_made(shifts[at], minutes, count - room(shifts[..at])) } by {
-    shifts_add_up(shifts, at, begun - 1)
-    shifts_are_in_order(rota, weekday, at, begun - 1)
-  }
+  prove every at in 0..begun - 1 { has_made(shifts[at], minutes, count - room(shifts[..at])) }
 
   prove every at in begun..shifts.size {
     minutes <= shifts[at].begins and count <= room(shifts[..at])
-  } by {
-    if begun > 0 { shifts_add_up(shifts, begun - 1, at) }
-    if at > begun { shifts_are_in_order(rota, weekday, begun, at) }
   }
 }
 
@@ -214,7 +202,6 @@ pub proof fn two_days_settle_it(
     + of_day
     - room_before(rota, place.day)
     - room(shifts[..place.index])
-  shifts_add_up(shifts, place.index, shifts.size)
   if place.day < eve { days_add_up(rota, place.day, eve) }
   if place.day > time.day { days_add_up(rota, time.day, place.day) }
   prove room_before(rota, time.day) == room_before(rota, eve) + room(shifts_on(rota, eve))

@@ -64,8 +64,6 @@ pub fn Timetable.place_of(self, number: i128) -> Place {
 
   (day, in_day) = @day_of(number)
   (index, turns) = find_in(@before_shift[day % 7], in_day)
-  prove in_day < room(@rota.week[day % 7][..index + 1])
-  proof rota_rules.one_more_shift(@rota.week[day % 7], index)
   Place { day, index, turns }
 }
 
@@ -82,9 +80,6 @@ fn Timetable.day_of(self, number: i128) -> (Day, i128) {
   weeks = unclosed / @before_weekday[7]
   (weekday, in_day) = find_in(@before_weekday, unclosed - weeks * @before_weekday[7])
   day = Int(weeks) * 7 + weekday
-  prove day >= 0 and day % 7 == weekday and day / 7 == weeks
-  prove unclosed == unclosed_room(@before_weekday, day) + in_day
-  prove 0 <= in_day < room(@rota.week[weekday])
   prove if passed > 0 { @rota.closed[passed - 1] < day } by {
     unclosed_room_grows(self, day, @rota.closed[passed - 1])
   }
@@ -117,7 +112,6 @@ pub fn Timetable.turns_before(self, time: DateTime) -> i128 {
   (of_eve, of_day) =
     (@turns_by(eve, minutes_in_day + time.minute), @turns_by(time.day, time.minute))
   turns = @turns_before_day(eve) + of_eve + of_day
-  prove if of_day > 0 { of_eve == room(shifts_on(@rota, eve)) }
   prove every place: Place { rota_rules.is_counted_right(@rota, time, turns, place) } by {
     rota_rules.two_days_settle_it(@rota, time, of_eve, of_day, place)
   }
@@ -181,12 +175,6 @@ spec fn unclosed_room(before_weekday: [i128], day: Int) -> Int {
   day / 7 * before_weekday[7] + before_weekday[day % 7]
 }
 
-proof fn one_more_day(totals: Timetable, day: Int) {
-  require day >= 0
-  claim unclosed_room(totals.before_weekday, day + 1)
-    == unclosed_room(totals.before_weekday, day) + room(totals.rota.week[day % 7])
-}
-
 proof fn unclosed_room_grows(totals: Timetable, early: Int, late: Int) {
   require early >= 0 and late >= 0
   claim if early < late {
@@ -196,10 +184,7 @@ proof fn unclosed_room_grows(totals: Timetable, early: Int, late: Int) {
 
   decreases late
 
-  if early < late {
-    one_more_day(totals, late - 1)
-    unclosed_room_grows(totals, early, late - 1)
-  }
+  if early < late { unclosed_room_grows(totals, early, late - 1) }
 }
 
 // Just the first `passed` of the closed dates come before this day.
@@ -221,7 +206,6 @@ proof fn closed_dates_come_off(totals: Timetable, day: Int, passed: Int) {
   decreases day
 
   if day > 0 {
-    one_more_day(totals, day - 1)
     if passed > 0 and totals.rota.closed[passed - 1] == day - 1 {
       closed_dates_come_off(totals, day - 1, passed - 1)
     } else {
