@@ -1,7 +1,8 @@
 // Gregorian dates. Those of std/time end in 9999, and a run can go on far longer.
 import time
 
-// Day 0 is the Monday a week before 0001-01-01, so every date in a rota has a day before it.
+// Day 0 is the Monday a week before 0001-01-01, so every date in a rota has a day before it. An Int
+// holds the last day of the longest run, which is about 10^18 turns at one a week.
 pub type Day = Int where it >= 0
 
 // The days from 0001-01-01 to 9999-12-31, which are those that can be written in a rota.

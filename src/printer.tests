@@ -43,7 +43,9 @@ test "lines are what the plain functions give, batch after batch" (seed: u64) {
       places: Places.of(rng.below(22)),
     })
 
-    expect_plain_lines(edit printer, any_size(edit rng), entries)
+    // Dates reach to 1.3 * 10^18 turns at the slowest, and a run ends within a card of 10^18.
+    start = any_size(edit rng) / if printer.timing is :by_rota(_) { 4 } else { 1 }
+    expect_plain_lines(edit printer, start, entries)
   }
 }
 
