@@ -14,6 +14,12 @@ run decks/primes.txt --set V0=1000000
 run decks/roots.txt --set V0=2000000
 run decks/roots.txt --set V0=2000 --trace
 
+{
+  printf 'start 1851-05-01 08:00\nshift mon-sat 08:00-18:00\nshift fri 22:00-06:00 rpm 20\n'
+  awk 'BEGIN { for (year = 1851; year < 1900; year++) print "closed " year "-12-25" }'
+} > tmp/train.rota
+run decks/roots.txt --set V0=1000000 --rota tmp/train.rota
+
 # This loop is too long for a plan, so it's left to the engine.
 awk 'BEGIN {
   print "top:"
