@@ -24,9 +24,10 @@ prints each answer after the time at which it came:
 
 `run` takes `--set V0=1000` to set a column by hand, `--rpm N` for the turns in a minute,
 `--max-turns N` to give up on a deck that may never halt, `--trace` to show each card as it's drawn,
-and `--columns` to show the store at the end. It exits with 0 if the engine finished, 1 if a fault
-stopped it, and 3 at the turn limit. Any command exits with 2 for a bad file or option, or for output
-that can't be written, and with 141 if its reader goes away.
+`--columns` to show the store at the end, and `--rota FILE` to crank in shifts and date each line. It
+exits with 0 if the engine finished, 1 if a fault stopped it, and 3 at the turn limit. Any command
+exits with 2 for a bad file or option, or for output that can't be written, and with 141 if its reader
+goes away.
 
 decks/ has more samples. pi.txt works in fixed point, invoice.txt reuses its operation cards on other
 columns, slipped.txt falls out of step, roots.txt prints a table of square roots, and primes.txt takes
@@ -118,6 +119,44 @@ sure to land on its label if every branch in the script takes a single label, no
 has spare cards, and no variable card is written between a label and the next operation or the
 script's end.
 
+## Rotas
+Without a rota, the crank turns day and night. A rota says when there's a crew to turn it:
+
+    start 1851-05-03 17:59
+    shift mon-sat 08:00-18:00
+    shift fri 22:00-06:00 rpm 20   # the night crew
+    closed 1851-05-05
+    until 1851-10-11 17:00
+
+With that as its `--rota`, squares.txt prints:
+
+    Sat 1851-05-03 17:59:40  9
+    Tue 1851-05-06 08:00:52  4
+    Tue 1851-05-06 08:02:02  1
+    Tue 1851-05-06 08:02:24  bell
+    finished after 102 turns: 3 minutes 24 seconds of cranking in 2 shifts, ending Tue 1851-05-06 08:02:24
+
+| Line | How many | What it means |
+|-|-|-|
+| `start DATE TIME` | Just one | Cranking begins then if a shift is under way, or else with the next shift |
+| `shift DAYS TIME-TIME` | One or more | Begins each week on a day from `mon` to `sun`, or on each of a range, which may wrap, as `fri-mon` does. If its end isn't later than its beginning, it ends the next day. Its pace is `--rpm`, unless `rpm N` follows |
+| `closed DATE` | Any number | Cancels the whole of each shift that begins on that date |
+| `until DATE TIME` | At most one | Acts as `--max-turns` would with the turns that fit between `start` and then. The lower limit wins, and a drawn card is still finished |
+
+Lines come in any order, with spaces, comments and line endings as in scripts. Dates are Gregorian,
+from 0001-01-01 to 9999-12-31, times are 00:00 to 23:59, and every day has 24 hours. Shifts may touch,
+but never overlap. A bad rota is refused before the crank turns, with its first bad line, or else with
+what's missing:
+
+    brass-mill: crew.txt:3: this shift overlaps the one on line 2
+
+An answer or a bell is dated at the end of its card's last turn, and a trace line at the start of its
+card's first. So an answer that just fills a shift is dated at that shift's end, and the next trace
+line at the next shift's beginning. Years go on past 9999.
+
+The last line counts only the time that the crank turned, and each day's shift in which a turn was
+made. Its ending is the end of the last turn, or `start` if there was none.
+
 ## Cards as bytes
 A chain's file is its cards, one after another, with no header. Numbers are big-endian, in two's
 complement, and codes are ASCII.
@@ -140,6 +179,10 @@ Any operation chain may be run with any variable chain, and nothing marks two fi
 | roots.txt with V0=10000000, written to a file of 325 MB | 0.40 s | 4 MB | 0.83 s |
 
 Those are the best of several runs. `STET_CORES=1` in the environment keeps a run to one core.
+
+A rota's dates are worked out for each line (timetable.stet), so the years between lines cost nothing.
+Those ten million roots take about 1 s by a simple rota, and 3 s with 12,000 closed dates and a shift
+for every minute of the week.
 
 There are two ways through a deck. The **plain engine**, src/engine.stet, draws one card at a time.
 The **express**, src/express.stet, does most of every run that has no `--trace`:
@@ -191,6 +234,16 @@ but only the calls that return.
 first that isn't a valid card is named. A chain is punched as just its cards, in order, and no two
 cards have the same bytes.
 
+**Proved of a rota that has been read,** with src/rota_rules.stet saying what its shifts mean:
+- Every turn falls wholly in a shift that's worked, and not before `start`. It begins and ends when that
+  shift's pace says, in whole seconds.
+- No working time from `start` on is skipped, no two turns have the same place in a shift, and no turn is
+  timed as beginning before an earlier one has ended.
+- The limit for `until` allows just the turns that begin before it, up to what the turn counter holds.
+
+Those times are counts of days and seconds. Writing them as dates, and giving each line the time of the
+right turn, are only tested.
+
 **Proved of the command:** `run` and `list` flush their last line before they exit with 0, 1 or 3. That a
 flush notices lost output is only tested.
 
@@ -209,6 +262,10 @@ flush notices lost output is only tested.
 - That branches land on their labels, and which ones `punch` refuses. The decks of generated scripts
   are followed both ways at every branch, and the refusals are compared with a model of the rule.
 - What a `punch` leaves if it fails, is killed or loses power.
+- Reading a rota, the calendar, and the last line's length and count of shifts. Generated rotas are
+  compared with a model that goes a minute at a time. That an accepted rota has no overlap is also
+  checked on every run.
+- That a rota changes nothing but the times and the limit. Generated decks are run with and without one.
 - The wording of messages, the printed digits, the clock, scripts and the command line.
 
 Outside the card reader, indexes and sums that aren't proved safe are checked at run time.
