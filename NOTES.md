@@ -1,9 +1,9 @@
 # Notes
 
 ## Open questions
-- A card that's out of step is traced, but makes no turn. By a rota, its trace line is dated when its
-  first turn would have begun. If that's in the next shift, it's later than the last line's ending,
-  which is the end of the last turn that was made. Should that trace line take the ending's time?
+- Labels that differ only in capitals, such as `Top:` and `TOP:`, have always been two labels, and rule 11
+  keeps them so. A target that's written just like one of them finds that one. Any other, such as `top`,
+  could mean either, so `punch` refuses it. Should it choose one instead?
 
 ## Rules that must always hold
 1. The same cards always give the same answers and bells, after the same number of turns, on any
@@ -28,6 +28,9 @@
     skipped or used twice, so times never go backward.
 13. Apart from the limit that `until` sets, a rota changes no answer, bell, fault, column or count of
     turns.
+14. The capitals in an operation, a role, `keep`, a column's name or a rota's words never change a card,
+    an answer or a date.
+15. A word that a message quotes has the capitals that it was typed with.
 
 ## Other rules
 - Cards are numbered from 1 on each chain. A chain that has run out is named by the number that its
@@ -47,15 +50,19 @@
   the engine gives up when its turn counter fills 18 wheels.
 - Times drop any part of a second. An answer or a bell is timed at the end of its card, and a line of
   a trace at the start.
+- A card that's out of step is traced, but makes no turn. Its trace line is dated when its first turn
+  would have begun, even if that's later than the last line's ending.
 - Setting a column by hand takes no turns. If it's set twice, the last one counts.
 - A fault is explained on standard error. The last line, with the time, is still printed.
 - Beyond refusing a branch that may miss its label, `punch` doesn't ask that the chains be in step.
 - `punch` reports one mistake: the first line that it can't read, or else the first branch that has no
-  such label, is too far, or may miss its label.
+  such label, could mean several, is too far, or may miss its label.
+- A target that could mean several labels is reported with the first two of them.
+- A role that a message names is in small letters if the card left it out, as in `SET 1 | V1 keep`.
 - `punch` never replaces the script, and changes nothing if either file can't be created. If it's
   stopped later, or is given two names for one new file, the operation chain may be left as a line of
   text that says to punch it again.
-- A rota's words are in lower case, and its dates and times have all their digits: `08:00`, not `8:00`.
+- A rota's dates and times have all their digits: `08:00`, not `8:00`.
 - A range of days that begins and ends on the same day, such as `mon-mon`, is that one day.
 - A shift that overlaps several above it is reported with the first of them. Shifts may not overlap even
   on dates that are closed.
