@@ -181,3 +181,10 @@ fn any_read(edit rng: random.Rng, readable: [Int]) -> Text {
   column = readable[rng.below(readable.size)]
   if column < 5 or rng.below(3) > 0 { "V{column} keep" } else { "V{column}" }
 }
+
+// The same text, with each letter made a capital or a small one at random.
+pub fn any_capitals(edit rng: random.Rng, text: Str) -> Text {
+  text.bytes
+    .map(c => if rng.below(2) == 0 { c.upper_ascii() } else { c.lower_ascii() })
+    .utf8_lossy()
+}

@@ -277,6 +277,17 @@ test "columns can be set by hand, and shown at the end" with scenarios {
   })
 }
 
+test "--set takes a small v for the same column, which is still shown with a capital"
+    with scenarios {
+  with_tool(() => {
+    expect run_script("", "--set V0=7 --set v0=250 --set v999=-1 --columns").stdout
+      .starts_with("V0 = 250\nV999 = -1\nfinished ")
+    for preset in ["v=1", "v1000=1", "vV1=1", "Vv1=1"] {
+      expect run_command("run ops vars --set {preset}").exit_code == 2
+    }
+  })
+}
+
 test "a trace shows each card that's drawn, and changes nothing else" with scenarios {
   with_tool(() => {
     plain = run_script(squares)

@@ -38,9 +38,9 @@ pub fn signed(distance: Int) -> Text {
   if distance < 0 { "{distance}" } else { "+{distance}" }
 }
 
-// Reads a column's name, such as "V12".
+// Reads a column's name, such as "V12" or "v12".
 pub fn parse_column(word: Str) -> Column? {
-  digits = try word.strip_prefix("V")
+  digits = try (word.strip_prefix("V") else word.strip_prefix("v"))
   Column.of(try digits.parse_digits(10))
 }
 

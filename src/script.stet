@@ -5,7 +5,7 @@
 //
 // What's left of the bar goes on the operation chain, and what's right of it on the variable chain.
 // A branch that may miss its label is refused, but whether the chains are in step is for the engine
-// to find.
+// to find. Words may have any capitals, and a message quotes them as they were typed.
 import ./cards { Condition, Deck, Operation, Role, Variable, Winding }
 import ./mill { Places }
 import ./notation
@@ -101,9 +101,9 @@ fn is_label(word: Str) -> Bool {
 fn Draft.add_operation(edit self, words: [Str], line_number: Int) -> List<Role> fails Problem {
   from words
 
+  name = words[0].lower_ascii()
   var takes_label = false
-  operation = if Condition.all.first_where(c => notation.wind_word(c) == words[0])
-      is some(condition) {
+  operation = if Condition.all.first_where(c => notation.wind_word(c) == name) is some(condition) {
     (operations_target, variables_target) = match words[1..] {
       [label] if is_label(label) => (label, label)
       [for_operations, for_variables] => (for_operations, for_variables)
@@ -123,7 +123,7 @@ fn Draft.add_operation(edit self, words: [Str], line_number: Int) -> List<Role> 
 
     Operation.wind(condition, Winding { operations: 0, variables: 0 })
   } else {
-    parse_operation(words)
+    parse_operation(name, words)
   }
 
   roles = cards.roles_for(operation)
@@ -132,21 +132,22 @@ fn Draft.add_operation(edit self, words: [Str], line_number: Int) -> List<Role> 
   roles
 }
 
-fn parse_operation(words: [Str]) -> Operation fails Problem {
-  match words {
-    ["add"] => :work(:add)
-    ["subtract"] => :work(:subtract)
-    ["multiply"] => :work(:multiply(0))
-    ["multiply", places] => :work(:multiply(parse_places(places)))
-    ["divide"] => :work(:divide(0))
-    ["divide", places] => :work(:divide(parse_places(places)))
-    ["remainder"] => :work(:remainder)
-    ["set", number] => :set(notation.parse_number(number)
+// `name` is the first word, in small letters.
+fn parse_operation(name: Str, words: [Str]) -> Operation fails Problem {
+  match (name, words[1..]) {
+    ("add", []) => :work(:add)
+    ("subtract", []) => :work(:subtract)
+    ("multiply", []) => :work(:multiply(0))
+    ("multiply", [places]) => :work(:multiply(parse_places(places)))
+    ("divide", []) => :work(:divide(0))
+    ("divide", [places]) => :work(:divide(parse_places(places)))
+    ("remainder", []) => :work(:remainder)
+    ("set", [number]) => :set(notation.parse_number(number)
       else fail Problem { message: "\"{number}\" isn't a whole number of at most 18 digits" })
-    ["print"] => :print(0)
-    ["print", places] => :print(parse_places(places))
-    ["bell"] => :bell
-    ["halt"] => :halt
+    ("print", []) => :print(0)
+    ("print", [places]) => :print(parse_places(places))
+    ("bell", []) => :bell
+    ("halt", []) => :halt
     else => fail Problem { message: "\"{words.join(" ")}\" isn't an operation" }
   }
 }
@@ -169,7 +170,7 @@ fn parse_variables(text: Str, roles: [Role]) -> List<Variable> fails Problem {
 
 fn parse_variable(text: Str, usual_role: Role?) -> Variable fails Problem {
   words = text.words().list()
-  keeps = words.last() == "keep"
+  keeps = words.last() is some(last) and last.equals_no_case_ascii("keep")
   (role, name) = match words[..words.size - Int(keeps)] {
     [name] => (
       usual_role else fail Problem {
@@ -177,18 +178,23 @@ fn parse_variable(text: Str, usual_role: Role?) -> Variable fails Problem {
       },
       name,
     )
-    [word, name] =>
-      (Role.from_name(word) else fail Problem { message: "\"{word}\" isn't a role" }, name)
+    [word, name] => (parse_role(word), name)
     else => fail Problem { message: "\"{text.trim()}\" isn't a variable card" }
   }
 
   column = notation.parse_column(name)
     else fail Problem { message: "\"{name}\" isn't a column from V0 to V999" }
   if keeps and not role.is_read {
-    fail Problem { message: "a \"{role}\" card writes its column, so it can't keep it" }
+    role_word = if words is [typed, _, _] { typed } else { role.name }
+    fail Problem { message: "a \"{role_word}\" card writes its column, so it can't keep it" }
   }
 
   Variable { role, column, keeps }
+}
+
+fn parse_role(word: Str) -> Role fails Problem {
+  Role.all.first_where(role => word.equals_no_case_ascii(role.name))
+    else fail Problem { message: "\"{word}\" isn't a role" }
 }
 
 // The engine winds from where the chains stand once it has drawn the branch and any test card.

@@ -1,3 +1,7 @@
+import random
+import ./likely
+import ./listing
+
 test "roles come from the operation, or are written out" {
   expected = Deck {
     operations: [:work(:multiply(2))],
@@ -52,6 +56,42 @@ test mistake_in {
   "wind nowhere\nbell"      => `1: there's no label "nowhere"`
   "wind 3"                  => "1: wind takes a label, or a label or distance for each chain"
   "wind 2147483648 0"       => "1: 2147483648 is too far for one card to wind"
+}
+
+test "a message quotes a word as it was typed" {
+  (text, message) = each(
+    ("Whistle", `"Whistle" isn't an operation`),
+    ("aDD Three", `"aDD Three" isn't an operation`),
+    ("Set 1E3", `"1E3" isn't a whole number of at most 18 digits`),
+    ("Print Two", `"Two" isn't a count of places from 0 to 18`),
+    ("Wind-If-ZERO", "Wind-If-ZERO takes a label, or a label or distance for each chain"),
+    ("print | v1000", `"v1000" isn't a column from V0 to V999`),
+    ("| v1 Keep", `"v1" needs a role, unless the line has just the cards that its operation uses`),
+    ("| Third v1", `"Third" isn't a role`),
+    ("| First v1 V2 KEEP", `"First v1 V2 KEEP" isn't a variable card`),
+    ("| ReSult v1 KEEP", `a "ReSult" card writes its column, so it can't keep it`),
+    ("Set 1 | SET v1 Keep", `a "SET" card writes its column, so it can't keep it`),
+    ("My Loop: Bell", `"My Loop" can't be a label`),
+  )
+  expect mistake_in(text) == "1: {message}"
+}
+
+test "a role that wasn't typed is named in small letters" {
+  expect mistake_in("ADD | v1, v2, v3 KEEP").starts_with(`1: a "result" card `)
+  expect mistake_in("SET 1 | v1 KEEP").starts_with(`1: a "set" card `)
+}
+
+// Unicode would take the Kelvin sign for a k, the long s for an s, and the dotless i for an i.
+test "only the letters A to Z have capitals" {
+  expect mistake_in("| test V1 \u{212a}eep").ends_with("isn't a variable card")
+  expect mistake_in("\u{17f}et 1").ends_with("isn't an operation")
+  expect mistake_in("| f\u{131}rst V1").ends_with("isn't a role")
+}
+
+test "capitals change no card" (deck: Deck, seed: u64) {
+  var rng = random.new(seed), text = ""
+  listing.each_line(deck, line => text.add("{line}\n"))
+  expect parse(likely.any_capitals(edit rng, text)) == deck
 }
 
 test "a distance is too far, and not a label, however many digits it has" {
