@@ -5,6 +5,8 @@
 //   shift fri 22:00-06:00 rpm 20
 //   closed 1851-06-09
 //   until 1851-10-11 17:00
+//
+// Words may have any capitals, and a message quotes them as they were typed.
 import ./calendar { Day, MinuteOfDay, WrittenDay, minutes_in_day }
 import ./report { Pace }
 import ./text_file { Mistake, Problem }
@@ -60,16 +62,17 @@ pub fn parse(text: Str, usual_pace: Pace) -> Rota fails Mistake | Incomplete {
 }
 
 fn Draft.add_line(edit self, words: [Str], line_number: Int) fails Problem {
-  match words {
-    [] => {}
-    ["start", date, time] => set_once(edit @start, "start", parse_date_time(date, time))
-    ["until", date, time] => set_once(edit @until, "until", parse_date_time(date, time))
-    ["closed", date] => @closed.push(parse_date(date))
-    ["shift", days, hours] =>
+  typed = words.first() else return
+  kind = typed.lower_ascii()
+  match (kind[..], words[1..]) {
+    ("start", [date, time]) => set_once(edit @start, typed, parse_date_time(date, time))
+    ("until", [date, time]) => set_once(edit @until, typed, parse_date_time(date, time))
+    ("closed", [date]) => @closed.push(parse_date(date))
+    ("shift", [days, hours]) =>
       @add_shift(parse_days(days), parse_shift(hours, @usual_pace), line_number)
-    ["shift", days, hours, "rpm", pace] =>
+    ("shift", [days, hours, rpm, pace]) if rpm.equals_no_case_ascii("rpm") =>
       @add_shift(parse_days(days), parse_shift(hours, parse_pace(pace)), line_number)
-    else => fail Problem { message: "\"{words.join(" ")}\" isn't {expected_line(words[0])}" }
+    else => fail Problem { message: "\"{words.join(" ")}\" isn't {expected_line(kind)}" }
   }
 }
 
@@ -127,7 +130,7 @@ fn parse_days(word: Str) -> List<Int> fails Problem {
 }
 
 fn find_weekday(word: Str) -> Int? {
-  calendar.weekday_names.find_where(name => name.lower_ascii() == word)
+  calendar.weekday_names.find_where(name => word.equals_no_case_ascii(name))
 }
 
 fn parse_shift(hours: Str, pace: Pace) -> Shift fails Problem {

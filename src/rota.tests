@@ -1,3 +1,6 @@
+import random
+import ./likely
+
 const start_line = "start 1851-05-01 08:00\n"
 
 test "lines come in any order, with any spaces, comments and endings" {
@@ -43,7 +46,7 @@ test mistake_in {
   "until 1851-05-01 24:00"    => `1: "24:00" isn't a time from 00:00 to 23:59`
   "shift mon 08:00-24:00"     => `1: "24:00" isn't a time from 00:00 to 23:59`
   "shift mon 08:00"           => `1: "08:00" isn't two times, like 08:00-18:00`
-  "shift Mon 08:00-09:00"     => `1: "Mon" isn't a day from mon to sun, or a range of them`
+  "shift Mun 08:00-09:00"     => `1: "Mun" isn't a day from mon to sun, or a range of them`
   "shift mon- 08:00-09:00"    => `1: "mon-" isn't a day from mon to sun, or a range of them`
   "{start_line}{start_line}x" => `2: a rota can have only one "start"`
   "shift mon 08:00-09:00"     => `a "start" line is missing`
@@ -52,6 +55,43 @@ test mistake_in {
 }
 
 expect mistake_in("until 1851-05-01 08:00\n".repeat(2)) == `2: a rota can have only one "until"`
+
+test "capitals change nothing in a rota" (first: Weekday, last: Weekday, seed: u64) {
+  var rng = random.new(seed)
+  days = calendar.weekday_names.map(name => name.lower_ascii())
+  text = """
+    start 1851-05-01 08:00
+    shift {days[first]}-{days[last]} 08:00-18:00
+    shift {days[last]} 22:00-06:00 rpm 20
+    closed 1851-06-09
+    until 1851-10-11 17:00
+    """
+  expect parse(likely.any_capitals(edit rng, text), 30) == parse(text, 30)
+}
+
+test "a message quotes a word as it was typed" {
+  (text, message) = each(
+    ("Open MON", `1: "Open MON" isn't a start, shift, closed or until line`),
+    ("CLOSED Today 1", `1: "CLOSED Today 1" isn't like "closed 1851-06-09"`),
+    ("Closed Today", `1: "Today" isn't a date from 0001-01-01 to 9999-12-31`),
+    ("Shift Mon-SUM 08:00-09:00", `1: "Mon-SUM" isn't a day from mon to sun, or a range of them`),
+    ("Shift Mon Noon", `1: "Noon" isn't two times, like 08:00-18:00`),
+    ("Shift Mon 08:00-Noon", `1: "Noon" isn't a time from 00:00 to 23:59`),
+    ("Shift Mon 08:00-09:00 RPM Fast", `1: "Fast" isn't a pace from 1 to 9223372036854775807 rpm`),
+    ("{start_line}START 1851-05-01 08:00", `2: a rota can have only one "START"`),
+    ("UNTIL 1851-05-01 08:00\nUntil 1851-05-01 08:00", `2: a rota can have only one "Until"`),
+  )
+  expect mistake_in(text) == message
+}
+
+expect mistake_in("Shift Mon 08:00-09:00 At 20")
+  .starts_with(`1: "Shift Mon 08:00-09:00 At 20" isn't like "shift `)
+
+// Unicode would take the long s for an s.
+test "only the letters A to Z have capitals" {
+  expect mistake_in("\u{17f}hift mon 08:00-09:00").ends_with("closed or until line")
+  expect mistake_in("shift \u{17f}un 08:00-09:00").contains("isn't a day")
+}
 
 test "a shift's pace has the limits of --rpm" {
   shift = "{start_line}shift mon 08:00-09:00 rpm"
