@@ -7,13 +7,11 @@
 // A branch that may miss its label is refused, but whether the chains are in step is for the engine
 // to find. Words may have any capitals, and a message quotes them as they were typed.
 import ./cards { Condition, Deck, Operation, Role, Variable, Winding }
+import ./labels { Labels, Position }
 import ./mill { Places }
 import ./notation
 import ./own_cards { Doubt, Tally }
 import ./text_file { Mistake, Problem }
-
-// A place on each chain, as the count of the cards before it.
-data Position { operations: Size, variables: Size }
 
 // A branch is finished last, since its labels may come later. Each target is a label or a distance.
 data Branch {
@@ -26,7 +24,7 @@ data Branch {
 
 type Draft {
   deck: Deck = Deck { operations: [], variables: [] },
-  labels: Map<Text, Position> = Map(),
+  labels: Labels = Labels(),
   branches: List<Branch> = [],
   tally: Tally = Tally(),
 }
@@ -83,12 +81,10 @@ fn Draft.add_line(edit self, line: Str, line_number: Int) fails Problem {
 }
 
 fn Draft.add_label(edit self, label: Str) fails Problem {
-  if not is_label(label) { fail Problem { message: "\"{label}\" can't be a label" } }
-  if @labels.has(label) {
-    fail Problem { message: "there's already a label \"{label}\"" }
-  }
+  from label
 
-  @labels[label] = @position()
+  if not is_label(label) { fail Problem { message: "\"{label}\" can't be a label" } }
+  @labels.add(label, @position())
 }
 
 fn is_label(word: Str) -> Bool {
@@ -198,7 +194,7 @@ fn parse_role(word: Str) -> Role fails Problem {
 }
 
 // The engine winds from where the chains stand once it has drawn the branch and any test card.
-fn winding_of(branch: Branch, labels: Map<Text, Position>) -> Winding fails Problem {
+fn winding_of(branch: Branch, labels: Labels) -> Winding fails Problem {
   test_cards = Int(branch.condition != :always)
   Winding {
     operations: distance(
@@ -214,13 +210,11 @@ fn winding_of(branch: Branch, labels: Map<Text, Position>) -> Winding fails Prob
   }
 }
 
-fn distance(target: Str, labels: Map<Text, Position>, cards_to: fn(Position) -> Int) -> i32
-    fails Problem {
+fn distance(target: Str, labels: Labels, cards_to: fn(Position) -> Int) -> i32 fails Problem {
   count = target.parse_int() catch error {
     match error {
       :too_large => fail too_far(target)
-      :malformed =>
-        cards_to(labels.get(target) else fail Problem { message: "there's no label \"{target}\"" })
+      :malformed => cards_to(labels.find(target))
     }
   }
 

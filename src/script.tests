@@ -86,12 +86,59 @@ test "only the letters A to Z have capitals" {
   expect mistake_in("| test V1 \u{212a}eep").ends_with("isn't a variable card")
   expect mistake_in("\u{17f}et 1").ends_with("isn't an operation")
   expect mistake_in("| f\u{131}rst V1").ends_with("isn't a role")
+  expect mistake_in("k: wind \u{212a} +0") == "1: there's no label \"\u{212a}\""
 }
 
 test "capitals change no card" (deck: Deck, seed: u64) {
   var rng = random.new(seed), text = ""
   listing.each_line(deck, line => text.add("{line}\n"))
   expect parse(likely.any_capitals(edit rng, text)) == deck
+}
+
+test "a target finds a label that has other capitals, for both chains or for one" {
+  (label, target) = (each("again", "Again", "AGAIN"), each("again", "aGAIN", "AGAIN"))
+  text = "{label}: print | V0\nwind {target}\nwind {target} +0\nwind +0 {target}"
+  expect windings(text) == [(-2, -1), (-3, 0), (0, -1)]
+  expect windings("wind {target}\nprint | V0\n{label}:") == [(1, 1)]
+  expect mistake_in("print\nwind {target}\n{label}:").starts_with("2: this branch may miss")
+}
+
+test "labels that differ only in capitals are still different labels" {
+  expect windings("Top: wind top\nTOP: wind Top\ntop: wind TOP") == [(1, 0), (-2, 0), (-2, 0)]
+}
+
+test "a target that could mean several labels is refused, in the order of the branches" {
+  expect mistake_in("Top: bell\nwind {each("top", "top +0", "Top top")}\nTOP: wind lost\ntoP:")
+    == `2: "top" could mean the label "Top" or "TOP". Give it the capitals of the one that's meant`
+  expect mistake_in("Top: wind Lost\nTOP: wind top") == `1: there's no label "Lost"`
+}
+
+const spellings: [Str; 6] = ["go", "Go", "gO", "GO", "x_1", "X_1"]
+type Spelling = Int where 0 <= it < 6
+
+test "a target means the label that a search of the lines finds" (
+  drawn: List<Spelling>,
+  wanted: Spelling,
+) {
+  target = spellings[wanted]
+  var text = "wind {target}", names = List<Str>()
+  for name in drawn.map(at => spellings[at]) {
+    longer = "{text}\n{name}: bell"
+    if names.has(name) {
+      expect mistake_in(longer) == "{names.size + 2}: there's already a label \"{name}\""
+      continue
+    }
+
+    text = longer
+    names.push(name)
+    alike = names.filter(other => other.upper_ascii() == target.upper_ascii())
+    match alike.filter(other => other == target or not names.has(target)) {
+      [] => expect mistake_in(text) == "1: there's no label \"{target}\""
+      [meant] => expect names.find(meant) == windings(text)[0].0
+      [a, b, ..] => expect mistake_in(text)
+        .starts_with("1: \"{target}\" could mean the label \"{a}\" or \"{b}\".")
+    }
+  }
 }
 
 test "a distance is too far, and not a label, however many digits it has" {
