@@ -12,11 +12,41 @@ pub type Labels {
   families: Map<Text, Family> = Map(),  // By their name in small letters.
   later: Map<Text, Position> = Map(),   // The labels that aren't first in their family, as typed.
 }
+  claim every name, family in @families {
+    family.first.lower_ascii() == name
+      and if family.second is some(second) {
+        second.lower_ascii() == name and second != family.first and @later.has(second)
+      }
+  }
+  claim every label, _ in @later {
+    @families.get(label.lower_ascii()) is some(family) and family.second is not none
+  }
 
-pub fn Labels.new() -> Labels { Labels {} }
+// The place of the label that has just these capitals.
+pub spec fn Labels.place_of(self, label: Str) -> Position? {
+  family = try @families.get(label.lower_ascii())
+  if family.first == label { family.position } else { @later.get(label) }
+}
+
+pub spec fn Labels.could_mean(self, target: Str, label: Str) -> Bool {
+  @place_of(label) is not none and label.lower_ascii() == target.lower_ascii()
+}
+
+pub fn Labels.new() -> Labels {
+  claim every label: Text { result.place_of(label) is none }
+
+  Labels {}
+}
 
 pub fn Labels.add(edit self, label: Str, position: Position) fails Problem {
   from label
+
+  // Only the very same label is refused, and no other label is moved or lost.
+  claim fails == ((old self).place_of(label) is not none)
+  claim if succeeds { @place_of(label) == position }
+  claim every other: Text {
+    other == label or @place_of(other) == (old self).place_of(other)
+  }
 
   name = label.lower_ascii()
   if edit @families.get(name) is some(family) {
@@ -33,6 +63,20 @@ pub fn Labels.add(edit self, label: Str, position: Position) fails Problem {
 
 // Finds the label that's written just like the target, or else the only one with other capitals.
 pub fn Labels.find(self, target: Str) -> Position fails Problem {
+  // No label with other capitals can take a branch from the label that it names exactly.
+  claim if @place_of(target) is some(place) { succeeds and result == place }
+
+  // Any other target finds a label just if there's one that it could mean, and no second.
+  claim if succeeds {
+    any label: Text { @could_mean(target, label) and @place_of(label) == result }
+  }
+
+  claim every label: Text {
+    if @place_of(target) is none and @could_mean(target, label) {
+      fails == any other: Text { other != label and @could_mean(target, other) }
+    }
+  }
+
   family = @families.get(target.lower_ascii())
     else fail Problem { message: "there's no label \"{target}\"" }
   second = family.second else return family.position
