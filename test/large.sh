@@ -32,6 +32,23 @@ timeout 30 "$PROGRAM" punch returns.txt ops3 vars3
 cmp ops ops3
 cmp vars vars3
 
+tr 'a-zV' 'A-Zv' < listed.txt > capitals.txt
+timeout 30 "$PROGRAM" punch capitals.txt ops4 vars4
+cmp ops ops4
+cmp vars vars4
+
+# Half a million branches each find the label on their own line. Half of them give it other capitals,
+# and the other half have labels that differ from one another only in capitals.
+awk 'BEGIN {
+  for (i = 0; i < 250000; i++) {
+    word = ""
+    for (bit = 1; bit < 250000; bit *= 2) word = word (int(i / bit) % 2 ? "A" : "a")
+    print "Place" i ": wind pLACE" i "\n" word ": wind " word
+  }
+}' > long.txt
+timeout 30 "$PROGRAM" punch long.txt ops vars
+[ "$("$PROGRAM" list ops vars | grep -c '^wind -1 +0 ')" = 500000 ]
+
 # One card that's missing puts a branch in doubt, however many lines and branches come between.
 {
   echo 'top: print'
