@@ -157,6 +157,19 @@ line at the next shift's beginning. Years go on past 9999.
 The last line counts only the time that the crank turned, and each day's shift in which a turn was
 made. Its ending is the end of the last turn, or `start` if there was none.
 
+## Capital letters
+The letters A to Z may be capital or small, in any mixture, in a script's operations, roles, `keep` and
+columns, in a rota's words and days, and in the column of `--set`. So `ADD | First v0 Keep, v1, V2` and
+`Shift Mon-SAT 08:00-18:00` are good lines. Capitals do matter in the names of commands, options and files.
+
+`list`, traces and `--columns` always write `add` and `V0`. A message quotes a word as it was typed.
+
+A branch's target finds the label that's written just like it, or else the only one that differs from it
+in capitals, so `wind AGAIN` finds `Again:`. A script may have both `Top:` and `TOP:`, as two labels, and
+`wind top` is then refused:
+
+    brass-mill: deck.txt:3: "top" could mean the label "Top" or "TOP". Give it the capitals of the one that's meant
+
 ## Cards as bytes
 A chain's file is its cards, one after another, with no header. Numbers are big-endian, in two's
 complement, and codes are ASCII.
@@ -244,6 +257,11 @@ cards have the same bytes.
 Those times are counts of days and seconds. Writing them as dates, and giving each line the time of the
 right turn, are only tested.
 
+**Proved of looking up a label:** A target finds the label that's written just like it, whatever others
+there are. Any other target finds a label just if exactly one differs from it only in capitals, and it
+finds that one. A label is refused as a repeat just if one with the same capitals came before it. Reading
+labels and targets from a script, and measuring between them, are only tested.
+
 **Proved of the command:** `run` and `list` flush their last line before they exit with 0, 1 or 3. That a
 flush notices lost output is only tested.
 
@@ -266,6 +284,8 @@ flush notices lost output is only tested.
   compared with a model that goes a minute at a time. That an accepted rota has no overlap is also
   checked on every run.
 - That a rota changes nothing but the times and the limit. Generated decks are run with and without one.
+- That capitals change no card and nothing in a rota, on generated decks and rotas with random capitals.
+  That messages quote words as they were typed is tested with examples.
 - The wording of messages, the printed digits, the clock, scripts and the command line.
 
 Outside the card reader, indexes and sums that aren't proved safe are checked at run time.
