@@ -210,11 +210,14 @@ plain engine. src/main.counts is a profile for the compiler, and bench/train.sh 
 again after a change to that code.
 
 ## What's proved and what's tested
-src/rules.stet says what each card does and costs, as the tables above do, and src/carrying.stet
-counts carries a wheel at a time. "The rules" below are those two files. A proof covers every input,
-but only the calls that return.
+"The rules" below are what each card does and costs, as in the tables above. src/rules.stet states them,
+with the arithmetic from src/mill.stet and src/carrying.stet. A proof covers every input. It doesn't rule
+out a crash or a hang, unless it says so.
 
-**Proved of the plain engine,** which is all of a run with `--trace`, and the end of any other:
+The proofs are about the numbers that the program works out. **Writing them out is only tested:** an
+answer's digits, times and dates, trace lines, and the cards that a message names.
+
+**Proved of the plain engine,** which draws every card of a run with `--trace`, and ends any other:
 - Any answer that the mill gives is exact, and it jams only on a division by zero or an answer that
   doesn't fit. Every carry and borrow costs a turn.
 - Each card follows the rules: the columns that it reads and writes, `keep`, when a branch is taken
@@ -224,24 +227,23 @@ but only the calls that return.
 - A branch costs a turn for every card that either chain is wound past, and no other card winds a
   chain.
 - An operation stops as out of step exactly when its variable cards are wrong or missing. Nothing has
-  then moved, and the fault holds the first wrong card's place.
+  then moved, and the variable card that's blamed is the first wrong one.
 - A jam reports the two numbers that were read, and whether it was a division by zero. A chain that's
   reported as wound too far would have been. Either card has then been drawn and made its reads, and
   no more.
-- The engine goes on just until an answer, a bell, a halt, a fault or the turn limit. If the operation
-  cards run out first, it finishes only if no variable card is left.
+- The engine pauses at each answer and bell, and stops at a halt, a fault or the turn limit. If the
+  operation cards run out first, it finishes only if no variable card is left.
 
 **Proved of the express:**
-- On any number of cores, its answers, bells, times and columns, and where it leaves the chains, are
+- On any number of cores, its answers, bells, turns and columns, and where it leaves the chains, are
   those of the rules. So it never goes past a halt, a jam or chains that are out of step. Nor does it
-  pass the turn limit. **This takes the lanes' passes as given** (`lanes_are_right`). It's complete
-  for a deck with no loop for lanes, such as roots.txt, but most of primes.txt runs in lanes.
-- A counted stretch stops where the scout does, with the same numbers, in lanes too. That each stretch
-  then starts where the last one ended is checked at run time.
-- No lane's number outgrows seven digits, or the bounds that are kept for it, and the bounds never
-  hide a lane that should stop the loop. This leaves out a lane that's infinite or not a number after
-  a division by zero. **It takes as given that floats are exact** on whole numbers of that size
-  (`floats_are_exact`), which the prover can't show.
+  pass the turn limit. **This takes it as given that loops in lanes are run rightly**
+  (`lanes_are_right`). roots.txt has no such loop, but most of primes.txt runs in lanes.
+- The core that scouts a stretch of cards and the core that counts its turns end at the same card, with
+  the same numbers, in lanes too. That each stretch starts where the last one ended is checked at run time.
+- No number in a lane outgrows seven digits. Where the lanes skip a branch's test to save time, none of
+  them would have left the loop there. Both leave out a lane that has divided by zero, and **take it as
+  given that floats are exact** on whole numbers of that size (`floats_are_exact`).
 
 **Proved of the card reader:** No file can crash it. Every card is read as it's punched, or else the
 first that isn't a valid card is named. A chain is punched as just its cards, in order, and no two
@@ -250,17 +252,20 @@ cards have the same bytes.
 **Proved of a rota that has been read,** with src/rota_rules.stet saying what its shifts mean:
 - Every turn falls wholly in a shift that's worked, and not before `start`. It begins and ends when that
   shift's pace says, in whole seconds.
-- No working time from `start` on is skipped, no two turns have the same place in a shift, and no turn is
-  timed as beginning before an earlier one has ended.
-- The limit for `until` allows just the turns that begin before it, up to what the turn counter holds.
+- No working time from `start` on is skipped or used twice, and no turn begins before an earlier one has
+  ended.
+- The turn limit for `until` is the number of turns between `start` and then, up to what the turn counter
+  holds. A card that's been drawn is still finished, so a run can end after `until`.
 
-Those times are counts of days and seconds. Writing them as dates, and giving each line the time of the
-right turn, are only tested.
+That the run is given this limit, and each line the time of the right turn, is only tested.
 
-**Proved of looking up a label:** A target finds the label that's written just like it, whatever others
-there are. Any other target finds a label just if exactly one differs from it only in capitals, and it
-finds that one. A label is refused as a repeat just if one with the same capitals came before it. Reading
-labels and targets from a script, and measuring between them, are only tested.
+**Proved of looking up a label:**
+- A target finds the label that's written exactly like it, whatever others there are.
+- Failing that, it finds the label that differs from it only in capitals. If there's none, or more than
+  one, it's refused.
+- A label is refused as a repeat if, and only if, an earlier one is written exactly like it.
+
+Reading labels and targets from a script, and measuring between them, are only tested.
 
 **Proved of the command:** `run` and `list` flush their last line before they exit with 0, 1 or 3. That a
 flush notices lost output is only tested.
@@ -273,9 +278,9 @@ flush notices lost output is only tested.
 - `floats_are_exact`, at the edges and on generated numbers. Division is tried with every positive
   divisor, on both sides of each of its multiples.
 - That the express gets anywhere. One that left every card to the plain engine would meet its claims.
-- The command's own loop, which passes a run between the two and prints it. Whole runs are compared
-  with a model that moves one card and one wheel at a time, with and without `--trace`, on columns all
-  over the store, and for up to 20 million turns.
+- The command's own loop, which passes a run between the express and the plain engine, and prints it.
+  Whole runs are compared with a model that moves one card and one wheel at a time, with and without
+  `--trace`, on columns all over the store, and for up to 20 million turns.
 - That the codes of the cards are the ones above, and that `punch` and `list` undo each other.
 - That branches land on their labels, and which ones `punch` refuses. The decks of generated scripts
   are followed both ways at every branch, and the refusals are compared with a model of the rule.
@@ -286,6 +291,6 @@ flush notices lost output is only tested.
 - That a rota changes nothing but the times and the limit. Generated decks are run with and without one.
 - That capitals change no card and nothing in a rota, on generated decks and rotas with random capitals.
   That messages quote words as they were typed is tested with examples.
-- The wording of messages, the printed digits, the clock, scripts and the command line.
+- Reading scripts and the command line, and setting the columns that a run starts with.
 
 Outside the card reader, indexes and sums that aren't proved safe are checked at run time.
