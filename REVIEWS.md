@@ -66,3 +66,58 @@ Each of these was seen, and exits with 0 and no warning. None breaks a stated ru
   `punch`.
 - Size: a million spellings of one label (0.8 s), a loop of 200,000 cards for a billion turns (0.7 s), a full
   turn counter at one turn a week (26 s), and a reader that stalls (3 MB).
+
+## 2027-01-08, at 3417844
+A second review, of what the one above left out. No new bug was found. The code hasn't changed, so the bug
+and the six points above still stand.
+
+### For the owner to decide
+Each of these was seen, and gives no warning of its own. None breaks a stated rule.
+
+7. **A script with no cards wipes both files,** with exit code 0. Should `punch` refuse to do that?
+   - With a stray byte at the end of d.vars, `list d.ops d.vars | punch /dev/stdin d.ops d.vars` emptied
+     both chains, since `list` reported the damage and printed no cards.
+   - `punch d.ops d.vars d.txt`, with the files in the wrong order, emptied the script. That deck began
+     with a forward `wind-if-nonzero`, whose code is `#`, so the whole chain was read as a comment.
+8. **A branch can also miss its label if a variable card follows a label,** which NOTES.md's rule 9 leaves
+   out. This reuses no cards and gives no distance, yet it prints 11 at `end`, and exits with 0:
+
+            set 11   | V1
+            set 22   | V2
+            wind mid
+            print
+       mid:          | print V1
+            wind end
+       end: print    | V2
+            halt
+
+9. **Only the last `--rota` is read.** With `--rota days.txt --rota nights.txt`, the run was dated by the
+   night shifts alone. The first file needn't even exist. Should a second `--rota` be refused?
+10. **`halt:` is a label,** so a stray colon drops the card. The engine ran on, and rang the bell below it.
+11. **Ctrl-C can cut an answer short.** In 4 of 20 runs of roots.txt to a file, the file ended partway
+    through a line, as in `25897d 11:02:28  924.`.
+12. **primes.txt slows sharply past seven digits,** where it leaves the lanes. V0=9000000 took 0.8 s, and
+    V0=30000000 took 46 s, for six times the turns.
+
+Also, `punch` writes the variable chain to a named pipe, but refuses one for the operation chain, with exit
+code 2.
+
+### What was tried
+Each generated deck was run by `stet build`'s program or by `stet release`'s, and compared with a new
+model, written from README.md, that moves one wheel at a time. Answers, times, turns, columns, exit codes and
+the cards that a fault names all agreed.
+- 9,000 decks for the express outside the lanes, with `STET_CORES` from 1 to 256. They had up to 40,000
+  operations, 1,000 columns and 18 digits, decimal places, dense branches, and operation cards that were
+  reused on up to 400 groups of variable cards.
+- 6,700 loops of up to 400,000 passes, which then met each kind of fault, a halt or the chains' end.
+- 850 decks, mostly loops for the lanes, without AVX-512, on the processor that valgrind emulates.
+- 3,600 rotas with paces up to 2^63 - 1 and cards that last for many shifts, against another model.
+- 447 punches with a kill, a disk error or a full disk at one system call on files, taking each in turn.
+  Each left the old deck, the new one or one that `run` refuses, and always the new one after exit code 0.
+- Output to a stalled pipe, socket and terminal that don't block, with the run stopped and resumed. Also a
+  closed output, and a limit on a file's size.
+- Scripts, chains and rotas through pipes and descriptors, `punch` piped into `run`, decks joined end to end,
+  and one kind of file given as another.
+- About 30 odd forms of the options and their numbers.
+- Size: five million operation cards were listed and punched back to the same bytes (4 s), and run for five
+  billion turns (7 s). A trace of six million lines took 2 s.
