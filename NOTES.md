@@ -1,9 +1,7 @@
 # Notes
 
 ## Open questions
-- Labels that differ only in capitals, such as `Top:` and `TOP:`, have always been two labels, and rule 11
-  keeps them so. A target that's written just like one of them finds that one. Any other, such as `top`,
-  could mean either, so `punch` refuses it. Should it choose one instead?
+None.
 
 ## Rules that must always hold
 1. The same cards always give the same answers and bells, after the same number of turns, on any
@@ -31,6 +29,7 @@
 14. The capitals in an operation, a role, `keep`, a column's name or a rota's words never change a card,
     an answer or a date.
 15. A word that a message quotes has the capitals that it was typed with.
+16. A target that could mean several labels is refused, since a guess could send a branch astray.
 
 ## Other rules
 - Cards are numbered from 1 on each chain. A chain that has run out is named by the number that its
