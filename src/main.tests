@@ -217,6 +217,39 @@ test "whatever stops a punch, its chains run as the old deck, the new, or not at
   })
 }
 
+fn disk_files() -> Map<Text, List<u8>> { scenarios.main_host().edit_disk(disk => copy disk.files) }
+
+// Returns the message of a command that has to be refused, and to change and create no file.
+fn refusal(command: Str) -> Text {
+  files = disk_files()
+  ran = run_command(command)
+  expect ran.exit_code == 2 and ran.stdout == ""
+  expect disk_files() == files
+  ran.stderr
+}
+
+const seven_script = "# Prints 7.\nset 7 | V0\nprint | V0\nbell\n"
+
+test "punch *.txt writes no cards over the other scripts" with scenarios {
+  with_tool(() => {
+    write_file("a.txt", "set 1 | V0\nprint | V0\n")
+    write_file("b.txt", seven_script)
+    write_file("c.txt", "bell\n")
+    expect refusal("punch a.txt b.txt c.txt")
+      == "brass-mill: b.txt: this file isn't a chain of operation cards. Remove it first if it's really to be replaced\n"
+    expect refusal("punch a.txt new c.txt")
+      == "brass-mill: c.txt: this file isn't a chain of variable cards. Remove it first if it's really to be replaced\n"
+  })
+}
+
+test "a punch with its files in the wrong order spares the script" with scenarios {
+  with_tool(() => {
+    // This branch's code is #, so its chain reads as a script with just a comment.
+    _ = run_script("wind-if-nonzero end | V0\nbell\nend:")
+    expect refusal("punch ops vars script").starts_with("brass-mill: vars: this file isn't ")
+  })
+}
+
 test "the other faults name their card" with scenarios {
   with_tool(() => {
     expect run_script("set 999999999999999999 | V0\nadd | V0 keep, V0, V0").stderr
