@@ -1,8 +1,10 @@
 // These tests run the real main on a simulated machine.
+import file_details
 import random
 import server/scenarios {
   CommandResult, read_file, read_file_bytes, run_command, start_command, write_file,
 }
+import ./cards { Operation, Variable }
 import ./likely { Job }
 import ./model
 
@@ -247,6 +249,72 @@ test "a punch with its files in the wrong order spares the script" with scenario
     // This branch's code is #, so its chain reads as a script with just a comment.
     _ = run_script("wind-if-nonzero end | V0\nbell\nend:")
     expect refusal("punch ops vars script").starts_with("brass-mill: vars: this file isn't ")
+  })
+}
+
+const stopped_line = "This deck was only half punched. Punch it again.\n"
+
+type Piece =
+  | operations(List<Operation>)
+  | variables(List<Variable>)
+  | stopped_line
+  | script
+  | byte(u8)
+
+// What a chain's name leads to before a punch. With no first piece, it's missing.
+data OldFile { first: Piece?, second: Piece?, is_linked: Bool }
+
+fn Piece.bytes(self) -> List<u8> {
+  match self {
+    :operations(chain) => cards.punch_operations(chain)
+    :variables(chain) => cards.punch_variables(chain)
+    :stopped_line => copy stopped_line.bytes
+    :script => copy seven_script.bytes
+    :byte(byte) => [byte]
+  }
+}
+
+// Returns the name of the file itself, which is another if `name` is a link.
+fn OldFile.put_at(self, name: Str) -> Text {
+  real_name = if @is_linked { "real-{name}" } else { "{name}" }
+  if @is_linked {
+    scenarios.main_host().run_function(() => {
+      file_details.make_symlink_below(io.Folder.open_to_edit("."), name, real_name)
+    })
+  }
+
+  if @first is some(piece) {
+    write_file(real_name, piece.bytes() + (@second?.bytes() else []))
+  }
+
+  real_name
+}
+
+// Whether a file holds something that isn't this chain's cards, as `list` judges them.
+fn holds_other_work(name: Str, chain: Chain) -> Bool {
+  held = read_file_bytes(name) else return false
+  write_file("empty", "")
+  files = if chain == :operations { "{name} empty" } else { "empty {name}" }
+  held != stopped_line.bytes and run_command("list {files}").exit_code != 0
+}
+
+test "punch replaces a file just if it holds its chain's cards, or a stopped punch's line" (
+  old_operations: OldFile,
+  old_variables: OldFile,
+) with scenarios {
+  with_tool(() => {
+    (operations, variables) = (old_operations.put_at("ops"), old_variables.put_at("vars"))
+    write_file("script", "set 99 | V1\nadd | V1 keep, V1, V2\nprint 1 | V2\nbell")
+    command = "punch script ops vars"
+    if holds_other_work(operations, :operations) {
+      expect refusal(command).starts_with("brass-mill: ops: this file isn't ")
+    } else if holds_other_work(variables, :variables) {
+      expect refusal(command).starts_with("brass-mill: vars: this file isn't ")
+    } else {
+      expect run_command(command) == CommandResult {}
+      expect read_file_bytes(operations) == doubling_operations
+      expect read_file_bytes(variables) == doubling_variables
+    }
   })
 }
 
