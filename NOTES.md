@@ -30,6 +30,9 @@ None.
     an answer or a date.
 15. A word that a message quotes has the capitals that it was typed with.
 16. A target that could mean several labels is refused, since a guess could send a branch astray.
+17. `punch` never replaces an ordinary file that holds anything but that chain's valid cards, or a stopped
+    `punch`'s line.
+18. Whatever a failed or killed `punch` leaves can be punched over.
 
 ## Other rules
 - Cards are numbered from 1 on each chain. A chain that has run out is named by the number that its
@@ -61,6 +64,10 @@ None.
 - `punch` never replaces the script, and changes nothing if either file can't be created. If it's
   stopped later, or is given two names for one new file, the operation chain may be left as a line of
   text that says to punch it again.
+- `punch` refuses a file that isn't empty and can't be read, since it can't tell what that holds. It looks
+  at each file once, before it writes either.
+- Standard output or error is written as a stream under a name such as /dev/stdout, even if it goes to an
+  ordinary file. Under its own name, or another descriptor's, that file is checked like any other.
 - A rota's dates and times have all their digits: `08:00`, not `8:00`.
 - A range of days that begins and ends on the same day, such as `mon-mon`, is that one day.
 - A shift that overlaps several above it is reported with the first of them. Shifts may not overlap even

@@ -185,6 +185,16 @@ damage that happens to make another valid card isn't noticed.
 Any operation chain may be run with any variable chain, and nothing marks two files as a pair. So a
 `punch` that overlaps another `punch`, or a `run`, on the same files can mix two decks.
 
+### What `punch` replaces
+`punch` replaces an ordinary file, or one that a link leads to, only if it's empty, holds nothing but
+valid cards of the chain that's to go there, or is the line of text that a stopped `punch` leaves.
+Otherwise it names the file, the operation chain's if both are wrong, and changes neither:
+
+    brass-mill: b.txt: this file isn't a chain of operation cards. Remove it first if it's really to be replaced
+
+So a damaged chain has to be removed by hand, and text that happens to be valid cards is replaced.
+Devices, pipes and standard output are written without this check.
+
 ## Speed
 | Load, on 4 cores with AVX-512 | Time | Memory | On one core |
 |-|-|-|-|
@@ -284,7 +294,8 @@ flush notices lost output is only tested.
 - That the codes of the cards are the ones above, and that `punch` and `list` undo each other.
 - That branches land on their labels, and which ones `punch` refuses. The decks of generated scripts
   are followed both ways at every branch, and the refusals are compared with a model of the rule.
-- What a `punch` leaves if it fails, is killed or loses power.
+- What a `punch` leaves if it fails, is killed or loses power, and that it can be punched over.
+- Which files `punch` replaces. Generated contents are put in both, and compared with what `list` accepts.
 - Reading a rota, the calendar, and the last line's length and count of shifts. Generated rotas are
   compared with a model that goes a minute at a time. That an accepted rota has no overlap is also
   checked on every run.

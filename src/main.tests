@@ -254,6 +254,24 @@ test "a punch with its files in the wrong order spares the script" with scenario
 
 const stopped_line = "This deck was only half punched. Punch it again.\n"
 
+test "what a punch leaves, given two names for one new file, can be punched over" with scenarios {
+  files = each("left vars", "ops left")
+  with_tool(() => {
+    write_file("script", seven_script)
+    expect run_command("punch script left ./left").exit_code == 2
+    expect read_file("left") == stopped_line
+    expect run_command("punch script {files}") == CommandResult {}
+  })
+}
+
+test "a stopped punch's line isn't replaced if it comes after cards" with scenarios {
+  with_tool(() => {
+    write_file("script", seven_script)
+    write_file("vars", concat(["a\u{0}\u{0}".repeat(piece_size / 3), stopped_line]))
+    expect refusal("punch script ops vars").starts_with("brass-mill: vars: this file isn't ")
+  })
+}
+
 type Piece =
   | operations(List<Operation>)
   | variables(List<Variable>)

@@ -1,0 +1,55 @@
+#!/bin/sh
+# Tests what the built program, $PROGRAM, punches over: real streams, links and very large files.
+set -eu
+
+# Runs a command that has to exit with 2 and print nothing, with the given words in its message.
+expect_refusal() {
+  words=$1
+  shift
+  code=0
+  timeout 30 "$@" > out 2> err || code=$?
+  [ "$code" = 2 ] && [ ! -s out ] && grep -qF -- "$words" err \
+    || { echo "$*: expected '$words', but got exit code $code: $(cat err)"; exit 1; }
+}
+
+printf 'set 42 | V1\nprint | V1\n' > answer.txt
+"$PROGRAM" punch answer.txt ops vars
+
+# Standard output and error are added to, whatever their file holds.
+ln -s /dev/stdout output
+echo notes > log
+"$PROGRAM" punch answer.txt /dev/stdout /dev/null >> log
+"$PROGRAM" punch answer.txt /dev/null /dev/fd/1 >> log
+"$PROGRAM" punch answer.txt /dev/null output >> log
+"$PROGRAM" punch answer.txt /dev/stderr /dev/null 2>> log
+echo notes | cat - ops vars vars ops | cmp - log
+
+# That file would be replaced if it were given by its own name, or by another descriptor's.
+echo notes > log
+expect_refusal "log: this file isn't" sh -c '"$PROGRAM" punch answer.txt log vars >> log'
+expect_refusal "3: this file isn't" sh -c '"$PROGRAM" punch answer.txt /dev/fd/3 vars 3>> log'
+echo notes | cmp - log
+
+# A named pipe isn't read to see what it holds.
+mkfifo pipe
+timeout 30 cat pipe > piped &
+timeout 30 "$PROGRAM" punch answer.txt ops pipe
+wait
+cmp piped vars
+
+# A long chain is checked to its last byte.
+awk 'BEGIN { for (i = 0; i < 500000; i++) print "add | V1, V2, V3" }' > long.txt
+"$PROGRAM" punch long.txt ops vars
+for chain in ops vars; do
+  cp "$chain" whole
+  printf '\n' >> "$chain"
+  expect_refusal "$chain: this file isn't" "$PROGRAM" punch answer.txt ops vars
+  printf '\n' | cat whole - | cmp - "$chain"
+  mv whole "$chain"
+done
+"$PROGRAM" punch answer.txt ops vars
+
+# A file that's larger than memory is refused too. It's all a hole, so it takes no room.
+dd if=/dev/null of=huge bs=1048576 seek=100000 2> /dev/null
+expect_refusal "huge: this file isn't" "$PROGRAM" punch answer.txt ops huge
+rm huge
