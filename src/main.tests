@@ -336,6 +336,33 @@ test "punch replaces a file just if it holds its chain's cards, or a stopped pun
   })
 }
 
+const cardless_script = "# Nothing yet.\n\nstart:\n"
+
+test "a script with no cards doesn't wipe a deck" with scenarios {
+  text = each(cardless_script, "")
+  with_tool(() => {
+    seven = run_script(seven_script)
+    write_file("none.txt", text)
+    expect refusal("punch none.txt ops vars")
+      == "brass-mill: none.txt: this script has no cards. Remove the old chains first if they're really to be emptied\n"
+    expect run_command("run ops vars") == seven
+  })
+}
+
+test "punch reports a mistake, then a file named twice, then other work, then no cards"
+    with scenarios {
+  with_tool(() => {
+    _ = run_script(seven_script)
+    write_file("bad.txt", "7:")
+    write_file("none.txt", cardless_script)
+    expect refusal("punch bad.txt script script").contains("can't be a label")
+    expect refusal("punch none.txt script script").contains("three different files")
+    expect refusal("punch none.txt script none.txt").contains("three different files")
+    expect refusal("punch none.txt ops script").contains("script: this file isn't")
+    expect refusal("punch none.txt ops new").contains("no cards")
+  })
+}
+
 test "the other faults name their card" with scenarios {
   with_tool(() => {
     expect run_script("set 999999999999999999 | V0\nadd | V0 keep, V0, V0").stderr
