@@ -316,22 +316,31 @@ fn holds_other_work(name: Str, chain: Chain) -> Bool {
   held != stopped_line.bytes and run_command("list {files}").exit_code != 0
 }
 
-test "punch replaces a file just if it holds its chain's cards, or a stopped punch's line" (
+test "punch replaces only its chain's cards or a stopped punch's line, and never with no cards" (
   old_operations: OldFile,
   old_variables: OldFile,
+  operation: Operation?,
+  variable: Variable?,
 ) with scenarios {
+  var deck = Deck { operations: [], variables: [] }, text = "{cardless_script}"
+  if operation is some(card) { deck.operations.push(card) }
+  if variable is some(card) { deck.variables.push(card) }
+  listing.each_line(deck, line => text.add("{line}\n"))
   with_tool(() => {
     (operations, variables) = (old_operations.put_at("ops"), old_variables.put_at("vars"))
-    write_file("script", "set 99 | V1\nadd | V1 keep, V1, V2\nprint 1 | V2\nbell")
+    held = (read_file_bytes(operations) else []) + (read_file_bytes(variables) else [])
+    write_file("script", text)
     command = "punch script ops vars"
     if holds_other_work(operations, :operations) {
       expect refusal(command).starts_with("brass-mill: ops: this file isn't ")
     } else if holds_other_work(variables, :variables) {
       expect refusal(command).starts_with("brass-mill: vars: this file isn't ")
+    } else if operation is none and variable is none and not held.is_empty() {
+      expect refusal(command).contains("no cards")
     } else {
       expect run_command(command) == CommandResult {}
-      expect read_file_bytes(operations) == doubling_operations
-      expect read_file_bytes(variables) == doubling_variables
+      expect read_file_bytes(operations) == cards.punch_operations(deck.operations)
+      expect read_file_bytes(variables) == cards.punch_variables(deck.variables)
     }
   })
 }
