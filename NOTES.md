@@ -1,7 +1,9 @@
 # Notes
 
 ## Open questions
-None.
+- A script with no cards is refused over any file that isn't empty, even a stopped `punch`'s line, since the
+  other chain may still be the old deck's. That's the one exception to rule 18. Should it be allowed where
+  that line is all that would be lost?
 
 ## Rules that must always hold
 1. The same cards always give the same answers and bells, after the same number of turns, on any
@@ -31,8 +33,8 @@ None.
 15. A word that a message quotes has the capitals that it was typed with.
 16. A target that could mean several labels is refused, since a guess could send a branch astray.
 17. `punch` never replaces an ordinary file that holds anything but that chain's valid cards, or a stopped
-    `punch`'s line.
-18. Whatever a failed or killed `punch` leaves can be punched over.
+    `punch`'s line, and never empties a deck for a script with no cards.
+18. Whatever a failed or killed `punch` leaves can be punched over, by any script that has a card.
 
 ## Other rules
 - Cards are numbered from 1 on each chain. A chain that has run out is named by the number that its

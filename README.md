@@ -193,7 +193,12 @@ Otherwise it names the file, the operation chain's if both are wrong, and change
     brass-mill: b.txt: this file isn't a chain of operation cards. Remove it first if it's really to be replaced
 
 So a damaged chain has to be removed by hand, and text that happens to be valid cards is replaced.
-Devices, pipes and standard output are written without this check.
+
+A script with no card of either kind is refused if either chain's file is an ordinary file that isn't
+empty, so a `list` that fails can't wipe a deck through a pipe.
+
+Devices, pipes and standard output are written without these checks. A mistake in the script is reported
+first, then one file named twice, then a file that mustn't be replaced, and then a script with no cards.
 
 ## Speed
 | Load, on 4 cores with AVX-512 | Time | Memory | On one core |
@@ -295,7 +300,8 @@ flush notices lost output is only tested.
 - That branches land on their labels, and which ones `punch` refuses. The decks of generated scripts
   are followed both ways at every branch, and the refusals are compared with a model of the rule.
 - What a `punch` leaves if it fails, is killed or loses power, and that it can be punched over.
-- Which files `punch` replaces. Generated contents are put in both, and compared with what `list` accepts.
+- Which files `punch` replaces, and that a script with no cards empties none. Generated contents are put
+  in both files, and compared with what `list` accepts.
 - Reading a rota, the calendar, and the last line's length and count of shifts. Generated rotas are
   compared with a model that goes a minute at a time. That an accepted rota has no overlap is also
   checked on every run.

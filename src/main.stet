@@ -123,6 +123,13 @@ fn punch(source: cli.File, operations: cli.File, variables: cli.File) {
   refuse_same_file(operations.path(), variables.path())
   refuse_other_work(operations, :operations)
   refuse_other_work(variables, :variables)
+
+  has_no_cards = deck.operations.is_empty() and deck.variables.is_empty()
+  if has_no_cards and (would_lose_bytes(operations.path()) or would_lose_bytes(variables.path())) {
+    advice = "Remove the old chains first if they're really to be emptied"
+    fail BadFile { message: "{source.text()}: this script has no cards. {advice}" }
+  }
+
   save_deck(deck, operations.path(), variables.path())
 }
 

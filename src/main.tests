@@ -358,6 +358,16 @@ test "a script with no cards doesn't wipe a deck" with scenarios {
   })
 }
 
+test "a script with no cards is punched to new or empty files" with scenarios {
+  with_tool(() => {
+    write_file("none.txt", cardless_script)
+    for files in ["ops vars", "ops vars", "ops /dev/null"] {
+      expect run_command("punch none.txt {files}") == CommandResult {}
+      expect read_file("ops") == "" and read_file("vars") == ""
+    }
+  })
+}
+
 test "punch reports a mistake, then a file named twice, then other work, then no cards"
     with scenarios {
   with_tool(() => {

@@ -22,6 +22,7 @@ echo notes > log
 "$PROGRAM" punch answer.txt /dev/null /dev/fd/1 >> log
 "$PROGRAM" punch answer.txt /dev/null output >> log
 "$PROGRAM" punch answer.txt /dev/stderr /dev/null 2>> log
+"$PROGRAM" punch /dev/null /dev/stdout /dev/stderr >> log
 echo notes | cat - ops vars vars ops | cmp - log
 
 # That file would be replaced if it were given by its own name, or by another descriptor's.
@@ -29,6 +30,15 @@ echo notes > log
 expect_refusal "log: this file isn't" sh -c '"$PROGRAM" punch answer.txt log vars >> log'
 expect_refusal "3: this file isn't" sh -c '"$PROGRAM" punch answer.txt /dev/fd/3 vars 3>> log'
 echo notes | cmp - log
+
+# A list that fails gives punch an empty script, which wipes nothing.
+cp vars damaged
+printf '\n' >> damaged
+cat ops vars damaged > before
+again='"$PROGRAM" list ops damaged | "$PROGRAM" punch /dev/stdin ops "$1"'
+expect_refusal "damaged: this file isn't" sh -c "$again" sh damaged
+expect_refusal 'no cards' sh -c "$again" sh vars
+cat ops vars damaged | cmp - before
 
 # A named pipe isn't read to see what it holds.
 mkfifo pipe
