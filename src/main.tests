@@ -382,6 +382,18 @@ test "punch reports a mistake, then a file named twice, then other work, then no
   })
 }
 
+test "a stray colon is refused, and leaves the old deck" with scenarios {
+  with_tool(() => {
+    _ = run_script(seven_script)
+    write_file("stray.txt", "set 1 | V0\nprint | V0\nHalt:  # done\nbell\n")
+    expect refusal("punch stray.txt ops vars")
+      == "brass-mill: stray.txt:3: \"Halt\" is a label that no branch goes to. If it's meant as an operation, remove the stray colon\n"
+
+    write_file("labels.txt", "print: print | V0\nwind HALT\nbell\nhalt:\n")
+    expect run_command("punch labels.txt ops vars") == CommandResult {}
+  })
+}
+
 test "the other faults name their card" with scenarios {
   with_tool(() => {
     expect run_script("set 999999999999999999 | V0\nadd | V0 keep, V0, V0").stderr

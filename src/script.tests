@@ -141,6 +141,28 @@ test "a target means the label that a search of the lines finds" (
   }
 }
 
+fn stray_colon(line_number: Int, label: Str) -> Text {
+  "{line_number}: \"{label}\" is a label that no branch goes to. If it's meant as an operation, remove the stray colon"
+}
+
+test "an operation with a stray colon is refused" {
+  expect mistake_in("set 1 | V0\nprint | V0\nHalt:  # done\nbell\n") == stray_colon(3, "Halt")
+  expect mistake_in("bell:\nhalt:") == stray_colon(1, "bell")
+  expect mistake_in("  PRINT : | print V0") == stray_colon(1, "PRINT")
+  expect mistake_in("wind Halt\nHalt:\nHALT:") == stray_colon(3, "HALT")
+}
+
+test "a label may be spelt like an operation if its line has one, or a branch goes to it" {
+  expect windings("print: print | V0\nwind HALT\nbell\nhalt:\n") == [(1, 0)]
+  expect windings("bell:\nhalt:\nwind bell halt") == [(-1, 0)]
+  expect mistake_in("halts:\nwind-if:\nkeep:\nfirst:") == "none"
+}
+
+test "any other mistake is reported before a stray colon" {
+  below = each("whistle", "halt:", "wind lost", "wind 2147483648 0", "print\nwind a\na:")
+  expect mistake_in("halt:\n{below}") == mistake_in("halt: bell\n{below}")
+}
+
 test "a distance is too far, and not a label, however many digits it has" {
   expect mistake_in("wind +0 -99999999999999999999")
     == "1: -99999999999999999999 is too far for one card to wind"
