@@ -163,6 +163,44 @@ test "any other mistake is reported before a stray colon" {
   expect mistake_in("halt:\n{below}") == mistake_in("halt: bell\n{below}")
 }
 
+test "no operation's card is lost to a colon after its name" (operation: Operation, seed: u64) {
+  var rng = random.new(seed)
+  name = likely.any_capitals(edit rng, notation.operation_text(operation).cut(' ').0)
+  expect mistake_in("bell\n{name}:") == stray_colon(2, name)
+}
+
+// The first four are spelt like operations.
+const label_words: [Str; 6] = ["halt", "Halt", "HALT", "Bell", "bells", "go"]
+
+data Labeled { word: Spelling, has_operation: Bool }
+
+test "a stray colon is the first that a search of the lines finds" (
+  drawn: List<Labeled>,
+  wanted: List<(Spelling, Bool)>,
+) {
+  var lines = List<Labeled>(), text = ""
+  for line in drawn {
+    if lines.any(above => above.word == line.word) { continue }
+    lines.push(line)
+    text.add("{label_words[line.word]}: {if line.has_operation { "bell" } else { "" }}\n")
+  }
+
+  names = lines.map(line => label_words[line.word])
+  var found = List<Str>()
+  for (word, is_for_operations) in wanted {
+    target = label_words[word]
+    alike = names.filter(name => name.upper_ascii() == target.upper_ascii())
+    [meant] = alike.filter(name => name == target or not names.has(target)) else continue
+    found.push(meant)
+    text.add(if is_for_operations { "wind {target} +0\n" } else { "wind +0 {target}\n" })
+  }
+
+  stray = lines.find_where(
+    line => line.word < 4 and not line.has_operation and not found.has(label_words[line.word])
+  )
+  expect mistake_in(text) == (stray.map(at => stray_colon(at + 1, names[at])) else "none")
+}
+
 test "a distance is too far, and not a label, however many digits it has" {
   expect mistake_in("wind +0 -99999999999999999999")
     == "1: -99999999999999999999 is too far for one card to wind"
