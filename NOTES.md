@@ -60,7 +60,7 @@
 - A fault is explained on standard error. The last line, with the time, is still printed.
 - Beyond refusing a branch that may miss its label, `punch` doesn't ask that the chains be in step.
 - `punch` reports one mistake: the first line that it can't read, or else the first branch that has no
-  such label, could mean several, is too far, or may miss its label.
+  such label, could mean several, is too far, or may miss its label, or else the first stray colon.
 - A target that could mean several labels is reported with the first two of them.
 - A role that a message names is in small letters if the card left it out, as in `SET 1 | V1 keep`.
 - `punch` never replaces the script, and changes nothing if either file can't be created. If it's

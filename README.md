@@ -92,6 +92,12 @@ ends with LF, CR LF or a lone CR, in any mixture.
 A variable card needs no role if its line has just the cards that the operation uses. A label marks a
 place on both chains. A branch takes one label for both, or else a label or a distance for each.
 
+A label that's spelt like an operation, in any capitals, is refused if its line has no operation and no
+branch's target finds it. So `print: print | V0` is good, and so is a `halt:` that a branch goes to. The
+first such label is reported, if the script has no other mistake:
+
+    brass-mill: deck.txt:3: "Halt" is a label that no branch goes to. If it's meant as an operation, remove the stray colon
+
 A card can only hold a distance, so `punch` measures to a label from the branch's own line. It takes
 the variable cards above that line as used, and the branch's test card as the next. If the variable
 chain will stand anywhere else, the branch misses its label, so `punch` counts the cards first.
@@ -299,6 +305,7 @@ flush notices lost output is only tested.
 - That the codes of the cards are the ones above, and that `punch` and `list` undo each other.
 - That branches land on their labels, and which ones `punch` refuses. The decks of generated scripts
   are followed both ways at every branch, and the refusals are compared with a model of the rule.
+- Which labels are refused for a stray colon. Generated scripts are compared with a search of their lines.
 - What a `punch` leaves if it fails, is killed or loses power, and that it can be punched over.
 - Which files `punch` replaces, and that a script with no cards empties none. Generated contents are put
   in both files, and compared with what `list` accepts.

@@ -5,6 +5,8 @@ import ./text_file { Problem }
 // A place on each chain, as the count of the cards before it.
 pub data Position { operations: Size, variables: Size }
 
+pub data Label { name: Str, position: Position }
+
 // The first two labels that are the same but for capitals, and the place of the first.
 data Family { first: Str, position: Position, second: Str? = none }
 
@@ -62,13 +64,13 @@ pub fn Labels.add(edit self, label: Str, position: Position) fails Problem {
 }
 
 // Finds the label that's written just like the target, or else the only one with other capitals.
-pub fn Labels.find(self, target: Str) -> Position fails Problem {
+pub fn Labels.find(self, target: Str) -> Label fails Problem {
   // No label with other capitals can take a branch from the label that it names exactly.
-  claim if @place_of(target) is some(place) { succeeds and result == place }
+  claim if @place_of(target) is not none { succeeds and result.name == target }
 
   // Any other target finds a label just if there's one that it could mean, and no second.
   claim if succeeds {
-    any label: Text { @could_mean(target, label) and @place_of(label) == result }
+    @could_mean(target, result.name) and @place_of(result.name) == result.position
   }
 
   claim every label: Text {
@@ -79,9 +81,12 @@ pub fn Labels.find(self, target: Str) -> Position fails Problem {
 
   family = @families.get(target.lower_ascii())
     else fail Problem { message: "there's no label \"{target}\"" }
-  second = family.second else return family.position
-  if target == family.first { return family.position }
-  @later.get(target) else fail Problem {
+  first = Label { name: family.first, position: family.position }
+  second = family.second else return first
+  if target == family.first { return first }
+  position = @later.get(target) else fail Problem {
     message: "\"{target}\" could mean the label \"{family.first}\" or \"{second}\". Give it the capitals of the one that's meant",
   }
+
+  Label { name: target, position }
 }

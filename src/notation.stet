@@ -30,6 +30,14 @@ pub table wind_word(condition: Condition) -> Str {
   :negative => "wind-if-negative"
 }
 
+// Whether a word is an operation's name, in any capitals.
+pub fn is_operation_word(word: Str) -> Bool {
+  name = word.lower_ascii()
+  name is "add" | "subtract" | "multiply" | "divide" | "remainder"
+    or name is "set" | "print" | "bell" | "halt"
+    or Condition.all.any(condition => wind_word(condition) == name)
+}
+
 fn with_places(word: Str, places: Places) -> Text {
   if places == 0 { word } else { "{word} {places}" }
 }

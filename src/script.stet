@@ -22,9 +22,14 @@ data Branch {
   variables_target: Str,
 }
 
+// The line of each label that's spelt like an operation and has none beside it, until a branch's
+// target finds it. One that's left is taken for an operation with a stray colon.
+type Strays = Map<Text, Int>
+
 type Draft {
   deck: Deck = Deck { operations: [], variables: [] },
   labels: Labels = Labels(),
+  strays: Strays = Map(),
   branches: List<Branch> = [],
   tally: Tally = Tally(),
 }
@@ -37,7 +42,7 @@ pub fn parse(text: Str) -> Deck fails Mistake {
 
   first_doubt = draft.tally.finish()
   for branch in draft.branches {
-    winding = winding_of(branch, draft.labels) catch problem {
+    winding = winding_of(branch, draft.labels, edit draft.strays) catch problem {
       fail Mistake { line_number: branch.line_number, message: problem.message }
     }
 
@@ -48,7 +53,16 @@ pub fn parse(text: Str) -> Deck fails Mistake {
     draft.deck.operations[branch.at.operations] = :wind(branch.condition, winding)
   }
 
+  if draft.strays.entry_list().min_by(stray => stray.value) is some(first) {
+    fail may_be_operation(first.key, first.value)
+  }
+
   take draft.deck
+}
+
+fn may_be_operation(label: Str, line_number: Int) -> Mistake {
+  advice = "If it's meant as an operation, remove the stray colon"
+  Mistake { line_number, message: "\"{label}\" is a label that no branch goes to. {advice}" }
 }
 
 fn may_miss(doubt: Doubt, measured: Winding) -> Mistake {
@@ -69,9 +83,13 @@ fn Draft.add_line(edit self, line: Str, line_number: Int) fails Problem {
 
   (left, right) = line.cut('|')
   (before_colon, after_colon) = left.cut(':')
-  if after_colon is not none { @add_label(before_colon.trim()) }
-
   words = (after_colon else left).words().list()
+  if after_colon is not none {
+    label = before_colon.trim()
+    @add_label(label)
+    if words.is_empty() and notation.is_operation_word(label) { @strays[label] = line_number }
+  }
+
   roles = if words.is_empty() { [] } else { @add_operation(words, line_number) }
   if right is some(variables) and not variables.is_blank() {
     written = parse_variables(variables, roles)
@@ -194,27 +212,34 @@ fn parse_role(word: Str) -> Role fails Problem {
 }
 
 // The engine winds from where the chains stand once it has drawn the branch and any test card.
-fn winding_of(branch: Branch, labels: Labels) -> Winding fails Problem {
+fn winding_of(branch: Branch, labels: Labels, edit strays: Strays) -> Winding fails Problem {
   test_cards = Int(branch.condition != :always)
   Winding {
     operations: distance(
       branch.operations_target,
       labels,
+      edit strays,
       to => to.operations - (branch.at.operations + 1),
     ),
     variables: distance(
       branch.variables_target,
       labels,
+      edit strays,
       to => to.variables - (branch.at.variables + test_cards),
     ),
   }
 }
 
-fn distance(target: Str, labels: Labels, cards_to: fn(Position) -> Int) -> i32 fails Problem {
+fn distance(target: Str, labels: Labels, edit strays: Strays, cards_to: fn(Position) -> Int) -> i32
+    fails Problem {
   count = target.parse_int() catch error {
     match error {
       :too_large => fail too_far(target)
-      :malformed => cards_to(labels.find(target))
+      :malformed => {
+        label = labels.find(target)
+        _ = strays.swap_remove(label.name)
+        cards_to(label.position)
+      }
     }
   }
 
