@@ -733,6 +733,19 @@ test "a bad rota is refused before the crank turns" with scenarios {
   })
 }
 
+const days_rota = "start 1851-05-01 08:00\nshift mon-sat 08:00-18:00\n"
+const nights_rota = "start 1851-05-01 08:00\nshift mon-sat 22:00-06:00\n"
+
+test "a second --rota is refused" with scenarios {
+  first = each("days.txt", "nights.txt", "missing.txt")
+  with_tool(() => {
+    _ = run_script(seven_script)
+    write_file("days.txt", days_rota)
+    write_file("nights.txt", nights_rota)
+    expect refusal("run ops vars --rota {first} --rota nights.txt").contains("--rota")
+  })
+}
+
 const capital_squares = """
   Set 3 | v0
   SET 1 | V1
