@@ -746,6 +746,32 @@ test "a second --rota is refused" with scenarios {
   })
 }
 
+table GivenOption | words: Str          | is_rota: Bool {
+  days            | "--rota days.txt"   | true
+  nights          | "--rota=nights.txt" | true
+  rpm             | "--rpm 20"          | false
+  max_turns       | "--max-turns 99"    | false
+  set             | "--set V1=2"        | false
+  trace           | "--trace"           | false
+  columns         | "--columns"         | false
+}
+
+test "any option but --rota may be repeated, in any order" (given: List<GivenOption>)
+    with scenarios {
+  command = "run ops vars {given.map(option => option.words).join(" ")}"
+  once = GivenOption.all.filter(option => given.has(option)).map(option => option.words)
+  with_tool(() => {
+    write_file("days.txt", days_rota)
+    write_file("nights.txt", nights_rota)
+    plain = run_script(seven_script, once.join(" "))
+    if given.count(option => option.is_rota) > 1 {
+      expect refusal(command).contains("--rota")
+    } else {
+      expect plain.exit_code == 0 and run_command(command) == plain
+    }
+  })
+}
+
 const capital_squares = """
   Set 3 | v0
   SET 1 | V1
