@@ -75,4 +75,4 @@
 - A shift that overlaps several above it is reported with the first of them. Shifts may not overlap even
   on dates that are closed.
 - Shifts also begin on the eve of 0001-01-01, so a night shift can be under way on that morning.
-- A bad chain is reported before a bad rota.
+- A second `--rota` is reported before a bad chain, and a bad chain before a bad rota.

@@ -24,10 +24,10 @@ prints each answer after the time at which it came:
 
 `run` takes `--set V0=1000` to set a column by hand, `--rpm N` for the turns in a minute,
 `--max-turns N` to give up on a deck that may never halt, `--trace` to show each card as it's drawn,
-`--columns` to show the store at the end, and `--rota FILE` to crank in shifts and date each line. It
-exits with 0 if the engine finished, 1 if a fault stopped it, and 3 at the turn limit. Any command
-exits with 2 for a bad file or option, or for output that can't be written, and with 141 if its reader
-goes away.
+`--columns` to show the store at the end, and `--rota FILE` to crank in shifts and date each line. A
+second `--rota` is refused. `run` exits with 0 if the engine finished, 1 if a fault stopped it, and 3 at
+the turn limit. Any command exits with 2 for a bad file or option, or for output that can't be written,
+and with 141 if its reader goes away.
 
 decks/ has more samples. pi.txt works in fixed point, invoice.txt reuses its operation cards on other
 columns, slipped.txt falls out of step, roots.txt prints a table of square roots, and primes.txt takes

@@ -79,6 +79,10 @@ const first_express_rest = 1 << 24
 
 fn main() -> u8 {
   command = cli.read<Command>("brass-mill") catch e { return cli.report(e) }
+  if count_rotas() > 1 {
+    return cli.report(cli.invalid("brass-mill", "--rota can be given only once"))
+  }
+
   perform(command) catch e {
     match e {
       BadFile(bad) => complain(bad.message)
@@ -87,6 +91,14 @@ fn main() -> u8 {
 
     bad_file_exit_code
   }
+}
+
+// cli keeps just an option's last use, unless it's a List, which the help says can be repeated.
+// No value that cli has accepted looks like an option, but an operand after "--" may.
+fn count_rotas() -> Int {
+  arguments = Env.args()
+  options = arguments[..arguments.find_where(argument => argument == "--") else arguments.size]
+  options.count(option => option.cut('=').0 == "--rota")
 }
 
 fn complain(message: Str) { Log.line("brass-mill: {system.unquoted_line(message)}") }

@@ -746,6 +746,18 @@ test "a second --rota is refused" with scenarios {
   })
 }
 
+test "a file that's named --rota isn't a second one" with scenarios {
+  with_tool(() => {
+    dated = squares_by_rota(days_rota)
+    write_file("--rota", read_file_bytes("ops") else [])
+    expect run_command("run --rota rota -- --rota vars") == dated
+  })
+}
+
+test "the help doesn't offer a second --rota" with scenarios {
+  with_tool(() => expect run_command("run --help").stdout.contains("and date each line\n"))
+}
+
 table GivenOption | words: Str          | is_rota: Bool {
   days            | "--rota days.txt"   | true
   nights          | "--rota=nights.txt" | true
