@@ -873,6 +873,20 @@ test "capitals hide neither an overlap nor a missing label" with scenarios {
   })
 }
 
+test "a message quotes a rota's line or an operation with its spaces and tabs" with scenarios {
+  gap = each("   ", "\t", " \t ")
+  with_tool(() => {
+    shift = "Shift{gap}Mon-Sat     08:00 - 18:00"
+    dated = squares_by_rota("Start   1851-05-01  08:00\n  {shift}{gap}# days\n")
+    expect dated.exit_code == 2 and dated.stdout == ""
+    expect dated.stderr.starts_with("brass-mill: rota:2: \"{shift}\" isn't like ")
+
+    write_file("script", "{each("", "top:")}{gap}Set{gap}1 000{gap}{each("| V0", "# many", "")}")
+    expect refusal("punch script ops vars")
+      == "brass-mill: script:1: \"Set{gap}1 000\" isn't an operation\n"
+  })
+}
+
 test "capitals matter in the names of commands, options and files" with scenarios {
   with_tool(() => {
     expect run_script("bell").exit_code == 0

@@ -40,7 +40,7 @@ fn mistake_in(text: Str) -> Text {
 }
 
 test mistake_in {
-  "\r\n\r\r\nopen  mon"       => `4: "open mon" isn't a start, shift, closed or until line`
+  "\r\n\r\r\nopen  mon"       => `4: "open  mon" isn't a start, shift, closed or until line`
   "start 1851-05-01"          => `1: "start 1851-05-01" isn't like "start 1851-05-01 08:00"`
   "closed 1900-02-29"         => `1: "1900-02-29" isn't a date from 0001-01-01 to 9999-12-31`
   "until 1851-05-01 24:00"    => `1: "24:00" isn't a time from 00:00 to 23:59`
