@@ -30,7 +30,8 @@
     turns.
 14. The capitals in an operation, a role, `keep`, a column's name or a rota's words never change a card,
     an answer or a date.
-15. A word that a message quotes has the capitals that it was typed with.
+15. Whatever a message quotes from a script or a rota is found in that file, with its capitals, spaces
+    and tabs.
 16. A target that could mean several labels is refused, since a guess could send a branch astray.
 17. `punch` never replaces an ordinary file that holds anything but that chain's valid cards, or a stopped
     `punch`'s line, and never empties a deck for a script with no cards.
@@ -62,6 +63,8 @@
 - `punch` reports one mistake: the first line that it can't read, or else the first branch that has no
   such label, could mean several, is too far, or may miss its label, or else the first stray colon.
 - A target that could mean several labels is reported with the first two of them.
+- In a quote, any control character but a tab is written as an escape, such as `\x1b`, so that a file can't
+  drive the terminal. So are line separators and marks that change the direction of text.
 - A role that a message names is in small letters if the card left it out, as in `SET 1 | V1 keep`.
 - `punch` never replaces the script, and changes nothing if either file can't be created. If it's
   stopped later, or is given two names for one new file, the operation chain may be left as a line of

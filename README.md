@@ -169,6 +169,8 @@ columns, in a rota's words and days, and in the column of `--set`. So `ADD | Fir
 `Shift Mon-SAT 08:00-18:00` are good lines. Capitals do matter in the names of commands, options and files.
 
 `list`, traces and `--columns` always write `add` and `V0`. A message quotes a word as it was typed.
+It quotes a rota's line or a script's operation from its first word to its last, with its capitals, spaces
+and tabs, but without any label, comment or variable cards.
 
 A branch's target finds the label that's written just like it, or else the only one that differs from it
 in capitals, so `wind AGAIN` finds `Again:`. A script may have both `Top:` and `TOP:`, as two labels, and
@@ -314,7 +316,7 @@ flush notices lost output is only tested.
   checked on every run.
 - That a rota changes nothing but the times and the limit. Generated decks are run with and without one.
 - That capitals change no card and nothing in a rota, on generated decks and rotas with random capitals.
-  That messages quote words as they were typed is tested with examples.
+- That what a message quotes is found in its file, on examples and on scripts and rotas with random slips.
 - Reading scripts and the command line, and setting the columns that a run starts with.
 
 Outside the card reader, indexes and sums that aren't proved safe are checked at run time.

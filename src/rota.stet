@@ -55,13 +55,14 @@ type Draft {
 pub fn parse(text: Str, usual_pace: Pace) -> Rota fails Mistake | Incomplete {
   var draft = Draft { usual_pace }
   for at, line in text_file.lines(text) {
-    draft.add_line(line.words().list(), at + 1) catch problem { fail problem.on_line(at + 1) }
+    draft.add_line(line, at + 1) catch problem { fail problem.on_line(at + 1) }
   }
 
   draft.finish()
 }
 
-fn Draft.add_line(edit self, words: [Str], line_number: Int) fails Problem {
+fn Draft.add_line(edit self, line: Str, line_number: Int) fails Problem {
+  words = line.words().list()
   typed = words.first() else return
   kind = typed.lower_ascii()
   match (kind[..], words[1..]) {
@@ -72,7 +73,7 @@ fn Draft.add_line(edit self, words: [Str], line_number: Int) fails Problem {
       @add_shift(parse_days(days), parse_shift(hours, @usual_pace), line_number)
     ("shift", [days, hours, rpm, pace]) if rpm.equals_no_case_ascii("rpm") =>
       @add_shift(parse_days(days), parse_shift(hours, parse_pace(pace)), line_number)
-    else => fail Problem { message: "\"{words.join(" ")}\" isn't {expected_line(kind)}" }
+    else => fail Problem { message: "\"{line.trim()}\" isn't {expected_line(kind)}" }
   }
 }
 

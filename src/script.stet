@@ -83,14 +83,14 @@ fn Draft.add_line(edit self, line: Str, line_number: Int) fails Problem {
 
   (left, right) = line.cut('|')
   (before_colon, after_colon) = left.cut(':')
-  words = (after_colon else left).words().list()
+  operation = (after_colon else left).trim()
   if after_colon is not none {
     label = before_colon.trim()
     @add_label(label)
-    if words.is_empty() and notation.is_operation_word(label) { @strays[label] = line_number }
+    if operation.is_empty() and notation.is_operation_word(label) { @strays[label] = line_number }
   }
 
-  roles = if words.is_empty() { [] } else { @add_operation(words, line_number) }
+  roles = if operation.is_empty() { [] } else { @add_operation(operation, line_number) }
   if right is some(variables) and not variables.is_blank() {
     written = parse_variables(variables, roles)
     @tally.add_cards(written.size, line_number)
@@ -112,9 +112,10 @@ fn is_label(word: Str) -> Bool {
 }
 
 // Returns the roles of the variable cards that the operation uses.
-fn Draft.add_operation(edit self, words: [Str], line_number: Int) -> List<Role> fails Problem {
-  from words
+fn Draft.add_operation(edit self, text: Str, line_number: Int) -> List<Role> fails Problem {
+  from text
 
+  words = text.words().list()
   name = words[0].lower_ascii()
   var takes_label = false
   operation = if Condition.all.first_where(c => notation.wind_word(c) == name) is some(condition) {
@@ -137,7 +138,7 @@ fn Draft.add_operation(edit self, words: [Str], line_number: Int) -> List<Role> 
 
     Operation.wind(condition, Winding { operations: 0, variables: 0 })
   } else {
-    parse_operation(name, words)
+    parse_operation(name, words[1..]) else fail Problem { message: "\"{text}\" isn't an operation" }
   }
 
   roles = cards.roles_for(operation)
@@ -146,9 +147,9 @@ fn Draft.add_operation(edit self, words: [Str], line_number: Int) -> List<Role> 
   roles
 }
 
-// `name` is the first word, in small letters.
-fn parse_operation(name: Str, words: [Str]) -> Operation fails Problem {
-  match (name, words[1..]) {
+// `name` is in small letters. Returns none unless it's an operation that takes this many operands.
+fn parse_operation(name: Str, operands: [Str]) -> Operation? fails Problem {
+  match (name, operands) {
     ("add", []) => :work(:add)
     ("subtract", []) => :work(:subtract)
     ("multiply", []) => :work(:multiply(0))
@@ -162,7 +163,7 @@ fn parse_operation(name: Str, words: [Str]) -> Operation fails Problem {
     ("print", [places]) => :print(parse_places(places))
     ("bell", []) => :bell
     ("halt", []) => :halt
-    else => fail Problem { message: "\"{words.join(" ")}\" isn't an operation" }
+    else => none
   }
 }
 
