@@ -350,11 +350,18 @@ const cardless_script = "# Nothing yet.\n\nstart:\n"
 test "a script with no cards doesn't wipe a deck" with scenarios {
   text = each(cardless_script, "")
   with_tool(() => {
-    seven = run_script(seven_script)
+    _ = run_script(seven_script)
     write_file("none.txt", text)
     expect refusal("punch none.txt ops vars")
       == "brass-mill: none.txt: this script has no cards. Remove the old chains first if they're really to be emptied\n"
-    expect run_command("run ops vars") == seven
+    expect run_command("run ops vars") == CommandResult {
+      stdout: """
+        0d 00:00:18  7
+        0d 00:00:22  bell
+        finished after 11 turns: 22 seconds at 30 turns a minute
+
+        """,
+    }
   })
 }
 
