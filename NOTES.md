@@ -23,7 +23,7 @@
    is written between a label and the next operation or the script's end.
 10. A script gives the same cards, or the same mistake, whichever line endings it has.
 11. A script without a lone CR that's accepted gives the same bytes as it always has, and whatever
-    `list` prints can be punched.
+    `list` prints can be punched to new files.
 12. By a rota, every turn falls in a shift that's worked, and not before `start`. No working minute is
     skipped or used twice, so times never go backward.
 13. Apart from the limit that `until` sets, a rota changes no answer, bell, fault, column or count of
@@ -71,8 +71,8 @@
   text that says to punch it again.
 - `punch` refuses a file that isn't empty and can't be read, since it can't tell what that holds. It looks
   at each file once, before it writes either.
-- Standard output or error is written as a stream under a name such as /dev/stdout, even if it goes to an
-  ordinary file. Under its own name, or another descriptor's, that file is checked like any other.
+- Standard output or error is written as a stream by a link such as /dev/stdout, even if it goes to an
+  ordinary file. Under its own name, that file is checked like any other.
 - A rota's dates and times have all their digits: `08:00`, not `8:00`.
 - A range of days that begins and ends on the same day, such as `mon-mon`, is that one day.
 - A shift that overlaps several above it is reported with the first of them. Shifts may not overlap even

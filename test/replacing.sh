@@ -25,7 +25,7 @@ echo notes > log
 "$PROGRAM" punch /dev/null /dev/stdout /dev/stderr >> log
 echo notes | cat - ops vars vars ops | cmp - log
 
-# That file would be replaced if it were given by its own name, or by another descriptor's.
+# Such a file is checked if it's given by its own name, and so is any other descriptor's.
 echo notes > log
 expect_refusal "log: this file isn't" sh -c '"$PROGRAM" punch answer.txt log vars >> log'
 expect_refusal "3: this file isn't" sh -c '"$PROGRAM" punch answer.txt /dev/fd/3 vars 3>> log'
