@@ -29,6 +29,9 @@ second `--rota` is refused. `run` exits with 0 if the engine finished, 1 if a fa
 the turn limit. Any command exits with 2 for a bad file or option, or for output that can't be written,
 and with 141 if its reader goes away.
 
+A card that's been drawn is always finished, so a run can end past `--max-turns`. An answer or a bell is
+timed at the end of its card, and a line of a trace at the start.
+
 decks/ has more samples. pi.txt works in fixed point, invoice.txt reuses its operation cards on other
 columns, slipped.txt falls out of step, roots.txt prints a table of square roots, and primes.txt takes
 days:
