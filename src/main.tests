@@ -365,6 +365,14 @@ test "a script with no cards doesn't wipe a deck" with scenarios {
   })
 }
 
+test "a script with no cards is refused even over a stopped punch's line" with scenarios {
+  with_tool(() => {
+    write_file("none.txt", "# Nothing yet.\n")
+    write_file("half.ops", stopped_line)
+    expect refusal("punch none.txt half.ops new.vars").contains("no cards")
+  })
+}
+
 test "a script with no cards is punched to new or empty files" with scenarios {
   with_tool(() => {
     write_file("none.txt", cardless_script)
@@ -409,6 +417,66 @@ test "the other faults name their card" with scenarios {
       == "brass-mill: division by zero: operation card 2 (divide) of 7 and 0\n"
     expect run_script("wind +0 -1").stderr
       == "brass-mill: operation card 1 (wind +0 -1) would wind the variable chain past one of its ends\n"
+  })
+}
+
+// If the division leaves no remainder, the branch slips the variable chain by a card.
+const sharing_script = """
+  divide 2           | V0 keep, V1 keep, V2
+  print 2            | V2
+  remainder          | V0, V1 keep, V3
+  wind-if-zero +0 +1 | V3 keep  # slips on purpose
+  print              | V3 keep
+  halt               | first V9
+  """
+
+test "a halt finishes a run, though a variable card is left" with scenarios {
+  with_tool(() => {
+    expect run_script(sharing_script, "--set V0=-23 --set V1=7 --columns") == CommandResult {
+      stdout: """
+        0d 00:01:16  -3.28
+        0d 00:01:58  -2
+        V1 = 7
+        V3 = -2
+        finished after 60 turns: 2 minutes at 30 turns a minute
+
+        """,
+    }
+  })
+}
+
+test "a run that falls out of step still shows its answers and columns" with scenarios {
+  with_tool(() => {
+    expect run_script(sharing_script, "--set V0=14 --set V1=7 --columns") == CommandResult {
+      exit_code: 1,
+      stdout: "0d 00:00:36  2.00\nV1 = 7\nstopped after 30 turns: 1 minute at 30 turns a minute\n",
+      stderr: "brass-mill: out of step: operation card 5 (print) needs a \"print\" card, but met variable card 10 (first V9)\n",
+    }
+  })
+}
+
+test "a card that jams is charged for its reads, and writes nothing" with scenarios {
+  last_line = "stopped after 5 turns: 10 seconds at 30 turns a minute\n"
+  large = 10_000_000_000_000_000
+  with_tool(() => {
+    expect run_script(sharing_script, "--set V0=5 --set V1=0 --columns") == CommandResult {
+      exit_code: 1,
+      stdout: "V0 = 5\n{last_line}",
+      stderr: "brass-mill: division by zero: operation card 1 (divide 2) of 5 and 0\n",
+    }
+
+    expect run_script(sharing_script, "--set V0={large} --set V1=1 --columns") == CommandResult {
+      exit_code: 1,
+      stdout: "V0 = {large}\nV1 = 1\n{last_line}",
+      stderr: "brass-mill: overflow: operation card 1 (divide 2) of {large} and 1 needs more than 18 wheels\n",
+    }
+  })
+}
+
+test "chains that are given in the wrong order are refused" with scenarios {
+  with_tool(() => {
+    _ = run_script(sharing_script)
+    expect refusal("run vars ops") == "brass-mill: vars: operation card 1 has an unknown code\n"
   })
 }
 
@@ -877,6 +945,15 @@ test "capitals hide neither an overlap nor a missing label" with scenarios {
       exit_code: 2,
       stderr: "brass-mill: script:2: there's no label \"NoWhere\"\n",
     }
+  })
+}
+
+test "a target that could mean two labels is refused, and leaves the old deck" with scenarios {
+  with_tool(() => {
+    _ = run_script(seven_script)
+    write_file("twins.txt", "Top: bell\nTOP: bell\nwind top\n")
+    expect refusal("punch twins.txt ops vars")
+      .starts_with(`brass-mill: twins.txt:3: "top" could mean the label "Top" or "TOP"`)
   })
 }
 
