@@ -3,13 +3,13 @@ import cli
 import io
 import system
 import ./cards { Column, Damage, Deck }
+import ./crank { Ending, crank }
 import ./diary { Diary }
 import ./engine { Chain, Engine, Fault, TurnLimit }
-import ./express
 import ./listing
 import ./mill { Number }
 import ./notation
-import ./printer { Entry, Printer, flush }
+import ./printer { flush }
 import ./report { Pace }
 import ./rota { Incomplete }
 import ./script
@@ -53,12 +53,6 @@ Preset is FromText {
 Command is cli.Cli
 RunOptions is cli.Cli { presets as "--set COLUMN=N", rota as "--rota FILE" }
 
-table Ending | words: Str | exit_code: u8 {
-  finished   | "finished" | 0
-  fault      | "stopped"  | 1
-  turn_limit | "gave up"  | 3
-}
-
 const bad_file_exit_code = 2
 
 // What's wrong with a file that the user gave.
@@ -69,13 +63,6 @@ const half_punched = "This deck was only half punched. Punch it again.\n"
 
 // A file that's to be replaced may be of any size, so it's read in pieces that end with a card.
 const piece_size = 4096 * cards.operation_card_size * cards.variable_card_size
-
-// Output is flushed this often, so that an engine that never halts still shows its answers.
-const turns_between_flushes = 1 << 20
-
-// If a run goes on after the express has left off, the engine cranks for this many turns before the
-// express is tried again. Each rest is longer, so a deck that it doesn't suit loses little.
-const first_express_rest = 1 << 24
 
 fn main() -> u8 {
   command = cli.read<Command>("brass-mill") catch e { return cli.report(e) }
@@ -249,7 +236,7 @@ fn run(deck: Deck, options: RunOptions) -> Ending {
   for preset in options.presets { _ = store.write(preset.column, preset.number) }
 
   var machine = Engine(store)
-  ending = crank(edit machine, deck, timing, options) catch Fault(fault) {
+  ending = crank(edit machine, deck, timing, options.max_turns, options.trace) catch Fault(fault) {
     flush()
     complain(report.fault_text(fault, machine, deck))
     Ending.fault
@@ -263,37 +250,4 @@ fn run(deck: Deck, options: RunOptions) -> Ending {
 
   Console.print("{ending.words} after {timing.summary(machine.turns)}")
   ending
-}
-
-// Prints each answer and bell as it comes, until the engine stops.
-fn crank(edit machine: Engine, deck: Deck, timing: Timing, options: RunOptions) -> Ending {
-  limit = min(options.max_turns else mill.max_number, timing.turn_limit())
-  var printer = Printer(timing), flush_at = turns_between_flushes
-  var express_at = 0, rest = first_express_rest
-  loop {
-    if not options.trace and machine.turns >= express_at {
-      _ = express.run(edit machine, deck, limit, timing, express.Tuning.for_this_computer())
-      express_at = machine.turns + rest
-      rest *= 4
-    }
-
-    if machine.turns >= flush_at {
-      flush()
-      flush_at = machine.turns + turns_between_flushes
-    }
-
-    if options.trace and machine.turns < limit and machine.operation_at < deck.operations.size {
-      line = listing.line(deck, machine.operation_at, machine.variable_at)
-      Console.print("{timing.drawn_at(machine.turns)}  {line}")
-    }
-
-    // Every card takes a turn or more, so a pause after one turn comes after a single card.
-    pause_at = if options.trace { machine.turns + 1 } else { flush_at }
-    match machine.run(deck, min(pause_at, limit)) {
-      :answer(number, places) => printer.print(0, [Entry { turns: machine.turns, number, places }])
-      :bell => printer.print(0, [Entry { turns: machine.turns }])
-      :finished => return :finished
-      :paused => if machine.turns >= limit { return :turn_limit }
-    }
-  }
 }
