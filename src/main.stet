@@ -1,4 +1,6 @@
 // The command line. This is the only module that reads or writes files.
+part replacing
+
 import cli
 import io
 import system
@@ -58,12 +60,6 @@ const bad_file_exit_code = 2
 // What's wrong with a file that the user gave.
 type BadFile { message: Text }
 
-// What a punch leaves in place of the operation chain if it's stopped.
-const half_punched = "This deck was only half punched. Punch it again.\n"
-
-// A file that's to be replaced may be of any size, so it's read in pieces that end with a card.
-const piece_size = 4096 * cards.operation_card_size * cards.variable_card_size
-
 fn main() -> u8 {
   command = cli.read<Command>("brass-mill") catch e { return cli.report(e) }
   if count_rotas() > 1 {
@@ -117,84 +113,7 @@ fn punch(source: cli.File, operations: cli.File, variables: cli.File) {
     fail mistaken(source, mistake)
   }
 
-  refuse_same_file(source.path(), operations.path())
-  refuse_same_file(source.path(), variables.path())
-  refuse_same_file(operations.path(), variables.path())
-  refuse_other_work(operations, :operations)
-  refuse_other_work(variables, :variables)
-
-  has_no_cards = deck.operations.is_empty() and deck.variables.is_empty()
-  if has_no_cards and (would_lose_bytes(operations.path()) or would_lose_bytes(variables.path())) {
-    advice = "Remove the old chains first if they're really to be emptied"
-    fail BadFile { message: "{source.text()}: this script has no cards. {advice}" }
-  }
-
-  save_deck(deck, operations.path(), variables.path())
-}
-
-fn save_deck(deck: Deck, operations: Path, variables: Path) {
-  // Two files can't be replaced at once, and one deck's operations may be in step with another's
-  // variables. So the operation chain is spoiled just before the variable chain takes its place.
-  io.save_or_print(variables, add => {
-    add(cards.punch_variables(deck.variables))
-    spoil(operations)
-
-    // Two names for one file can't be told apart until it exists.
-    refuse_same_file(operations, variables)
-  })
-
-  io.save(operations, cards.punch_operations(deck.operations))
-}
-
-// Replaces a chain with words that aren't a card.
-fn spoil(chain: Path) {
-  io.save_with(chain, add => add(half_punched)) catch io.Error { reason: :invalid, .. } {
-    // It's a device, which holds no old chain, or else a bad name, which fails here too.
-    io.save(chain, "")
-  }
-}
-
-fn refuse_same_file(a: Path, b: Path) {
-  if io.is_same_file(a, b) {
-    fail BadFile { message: "the script and the two chains have to be three different files" }
-  }
-}
-
-// Refuses to replace anything but this chain's cards, or what a stopped punch leaves.
-fn refuse_other_work(file: cli.File, chain: Chain) {
-  if not would_lose_bytes(file.path()) { return }
-
-  held = io.open(file.path())
-  size = held.size()
-  for at in 0..size by piece_size {
-    piece = held.read_exact(at, min(piece_size, size - at)) else fail held.error(:changed)
-    if not are_cards(piece, chain) and not (at == 0 and piece == half_punched.bytes) {
-      problem = "this file isn't a chain of {report.chain_word(chain)} cards"
-      advice = "Remove it first if it's really to be replaced"
-      fail BadFile { message: "{file.text()}: {problem}. {advice}" }
-    }
-  }
-}
-
-fn are_cards(bytes: [u8], chain: Chain) -> Bool {
-  match chain {
-    :operations => _ = cards.read_operations(bytes) catch _ { return false }
-    :variables => _ = cards.read_variables(bytes) catch _ { return false }
-  }
-
-  true
-}
-
-// Whether a chain that's saved here would take the place of an ordinary file that isn't empty.
-fn would_lose_bytes(path: Path) -> Bool {
-  io.stat(path) is some(stat) and stat.kind == :file and stat.size > 0 and not is_own_stream(path)
-}
-
-// A link to standard output or error, such as /dev/stdout, is written as a stream even if that goes
-// to an ordinary file. That same file is replaced if it's given by its own name.
-fn is_own_stream(path: Path) -> Bool {
-  io.stat_no_follow(path)?.kind == :link
-    and (io.is_same_file(path, "/dev/stdout") or io.is_same_file(path, "/dev/stderr"))
+  replace_deck(deck, source, operations, variables)
 }
 
 fn read_deck(operations: cli.File, variables: cli.File) -> Deck {
