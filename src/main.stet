@@ -76,8 +76,11 @@ fn main() -> u8 {
   }
 }
 
-// cli keeps just an option's last use, unless it's a List, which the help says can be repeated.
-// No value that cli has accepted looks like an option, but an operand after "--" may.
+// Counts the times that `--rota` was given, which cli can't tell us. It keeps only the last value
+// of a repeated option, and if `rota` were a List, the help would say that it may be repeated.
+//
+// Before a "--", any argument that's spelt like the option is one, since cli has refused such a
+// word as another option's value. After a "--", it's the name of a file.
 fn count_rotas() -> Int {
   arguments = Env.args()
   options = arguments[..arguments.find_where(argument => argument == "--") else arguments.size]
