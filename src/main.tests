@@ -20,11 +20,42 @@ const doubling_operations: List<u8> = concat([
 
 const doubling_variables: List<u8> = ['n', 0, 1, 'A', 0, 1, 'b', 0, 1, 'r', 0, 2, 'p', 0, 2]
 
-fn run_bytes(operations: [u8], variables: [u8], options: Str = "") -> CommandResult {
+fn write_chains(operations: [u8], variables: [u8]) {
   write_file("ops", operations)
   write_file("vars", variables)
+}
+
+fn run_bytes(operations: [u8], variables: [u8], options: Str = "") -> CommandResult {
+  write_chains(operations, variables)
   run_command("run ops vars {options}")
 }
+
+fn punch_script(text: [u8]) {
+  write_file("script", text)
+  expect run_command("punch script ops vars") == CommandResult {}
+}
+
+fn run_script(text: [u8], options: Str = "") -> CommandResult {
+  punch_script(text)
+  run_command("run ops vars {options}")
+}
+
+// Returns the message of a command that has to be refused, and to change and create no file.
+fn refusal(command: Str) -> Text {
+  files = disk_files()
+  message = late_refusal(command)
+  expect disk_files() == files
+  message
+}
+
+// The same, for a punch that can only be refused once it has begun to write.
+fn late_refusal(command: Str) -> Text {
+  ran = run_command(command)
+  expect ran.exit_code == 2 and ran.stdout == ""
+  ran.stderr
+}
+
+fn disk_files() -> Map<Text, List<u8>> { scenarios.main_host().edit_disk(disk => copy disk.files) }
 
 test "a run prints its answers, its bells and its time" with scenarios {
   with_tool(() => {
@@ -71,35 +102,35 @@ test "a deck that never halts ends at the turn limit" with scenarios {
 
 test "bad input is refused before the crank turns" with scenarios {
   with_tool(() => {
-    expect run_bytes(doubling_operations[..35], doubling_variables)
-      == CommandResult { exit_code: 2, stderr: "brass-mill: ops: operation card 4 is cut short\n" }
-    expect run_bytes(doubling_operations, doubling_operations).stderr
-      == "brass-mill: vars: variable card 1 has an unknown code\n"
-    expect run_command("run ops x")
-      == CommandResult { exit_code: 2, stderr: "brass-mill: \"x\": no such file or folder\n" }
-    expect run_command("run ops vars {each("--rpm 0", "--max-turns -1")}").exit_code == 2
+    write_chains(doubling_operations[..35], doubling_variables)
+    expect refusal("run ops vars") == "brass-mill: ops: operation card 4 is cut short\n"
+
+    write_chains(doubling_operations, doubling_operations)
+    expect refusal("run ops vars") == "brass-mill: vars: variable card 1 has an unknown code\n"
+    expect refusal("run ops x") == "brass-mill: \"x\": no such file or folder\n"
+  })
+}
+
+test "a pace below 1 or a turn limit below 0 is refused" with scenarios {
+  with_tool(() => {
+    write_chains(doubling_operations, doubling_variables)
+    expect refusal("run ops vars --rpm 0").contains("--rpm")
+    expect refusal("run ops vars --max-turns -1").contains("--max-turns")
   })
 }
 
 test "a reader that goes away ends the tool with 141" with scenarios {
   with_tool(() => {
-    write_file("ops", doubling_operations)
-    write_file("vars", doubling_variables)
+    write_chains(doubling_operations, doubling_variables)
     process = start_command("run ops vars")
     process.close_output()
     expect process.wait_for_exit(1m) == 141
   })
 }
 
-fn run_script(text: [u8], options: Str = "") -> CommandResult {
-  write_file("script", text)
-  expect run_command("punch script ops vars") == CommandResult {}
-  run_command("run ops vars {options}")
-}
-
 test "a script is punched as bytes" with scenarios {
   with_tool(() => {
-    _ = run_script("set 99 | V1\nadd | V1 keep, V1, V2\nprint 1 | V2\nbell")
+    punch_script("set 99 | V1\nadd | V1 keep, V1, V2\nprint 1 | V2\nbell")
     expect read_file_bytes("ops") == doubling_operations
     expect read_file_bytes("vars") == doubling_variables
   })
@@ -108,20 +139,15 @@ test "a script is punched as bytes" with scenarios {
 test "punch writes nothing for a script with a mistake, and never over the script" with scenarios {
   with_tool(() => {
     write_file("script", "bell\nwhistle")
-    expect run_command("punch script ops vars") == CommandResult {
-      exit_code: 2,
-      stderr: "brass-mill: script:2: \"whistle\" isn't an operation\n",
-    }
-
-    expect read_file("ops") is none and read_file("vars") is none
+    expect refusal("punch script ops vars")
+      == "brass-mill: script:2: \"whistle\" isn't an operation\n"
 
     write_file("script", "bell")
-    for outputs in ["script vars", "ops ./script", "ops ./ops"] {
-      expect run_command("punch script {outputs}").stderr.contains("three different files")
-    }
-
+    expect refusal("punch script script vars").contains("three different files")
+    expect refusal("punch script ops ./script").contains("three different files")
+    expect late_refusal("punch script ops ./ops").contains("three different files")
     expect read_file("script") == "bell"
-    expect run_command("punch script ops missing/vars").stderr
+    expect refusal("punch script ops missing/vars")
       == "brass-mill: \"missing/vars\": no such file or folder\n"
   })
 }
@@ -133,17 +159,13 @@ test "punch refuses a branch that may miss its label, and changes neither file" 
     "| print V1\nwind end\nend: print | V2\nhalt\n",
   )
   with_tool(() => {
-    _ = run_bytes(doubling_operations, doubling_variables)
+    write_chains(doubling_operations, doubling_variables)
     write_file("script", "set 11 | V1\nset 22 | V2\n{lines}")
-    punched = run_command("punch script ops vars")
-    expect punched.exit_code == 2 and punched.stdout == ""
-    expect punched.stderr.starts_with("brass-mill: script:4: ")
-    expect punched.stderr.contains("may miss its label")
-    expect read_file_bytes("ops") == doubling_operations
-    expect read_file_bytes("vars") == doubling_variables
+    message = refusal("punch script ops vars")
+    expect message.starts_with("brass-mill: script:4: ") and message.contains("may miss its label")
 
     // With the distance that's suggested, the branch lands on `end: print | V2`.
-    guess = punched.stderr.words().last() else ""
+    guess = message.words().last() else ""
     mended = lines.replace(" end\n", " end {guess}\n")
     expect run_script("set 11 | V1\nset 22 | V2\n{mended}").stdout.contains("  22\nfinished")
   })
@@ -199,7 +221,7 @@ test "a punch to a name that can't be a file leaves the old deck as it was" with
   with_tool(() => {
     old_run = run_script(old_script)
     write_file("script", new_script)
-    expect run_command("punch script {outputs}").exit_code == 2
+    _ = refusal("punch script {outputs}")
     expect run_command("run ops vars") == old_run
   })
 }
@@ -219,17 +241,6 @@ test "whatever stops a punch, its chains run as the old deck, the new, or not at
   })
 }
 
-fn disk_files() -> Map<Text, List<u8>> { scenarios.main_host().edit_disk(disk => copy disk.files) }
-
-// Returns the message of a command that has to be refused, and to change and create no file.
-fn refusal(command: Str) -> Text {
-  files = disk_files()
-  ran = run_command(command)
-  expect ran.exit_code == 2 and ran.stdout == ""
-  expect disk_files() == files
-  ran.stderr
-}
-
 const seven_script = "# Prints 7.\nset 7 | V0\nprint | V0\nbell\n"
 
 test "punch *.txt writes no cards over the other scripts" with scenarios {
@@ -247,7 +258,7 @@ test "punch *.txt writes no cards over the other scripts" with scenarios {
 test "a punch with its files in the wrong order spares the script" with scenarios {
   with_tool(() => {
     // This branch's code is #, so its chain reads as a script with just a comment.
-    _ = run_script("wind-if-nonzero end | V0\nbell\nend:")
+    punch_script("wind-if-nonzero end | V0\nbell\nend:")
     expect refusal("punch ops vars script").starts_with("brass-mill: vars: this file isn't ")
   })
 }
@@ -258,7 +269,7 @@ test "what a punch leaves, given two names for one new file, can be punched over
   files = each("left vars", "ops left")
   with_tool(() => {
     write_file("script", seven_script)
-    expect run_command("punch script left ./left").exit_code == 2
+    expect late_refusal("punch script left ./left").contains("three different files")
     expect read_file("left") == stopped_line
     expect run_command("punch script {files}") == CommandResult {}
   })
@@ -350,7 +361,7 @@ const cardless_script = "# Nothing yet.\n\nstart:\n"
 test "a script with no cards doesn't wipe a deck" with scenarios {
   text = each(cardless_script, "")
   with_tool(() => {
-    _ = run_script(seven_script)
+    punch_script(seven_script)
     write_file("none.txt", text)
     expect refusal("punch none.txt ops vars")
       == "brass-mill: none.txt: this script has no cards. Remove the old chains first if they're really to be emptied\n"
@@ -386,7 +397,7 @@ test "a script with no cards is punched to new or empty files" with scenarios {
 test "punch reports a mistake, then a file named twice, then other work, then no cards"
     with scenarios {
   with_tool(() => {
-    _ = run_script(seven_script)
+    punch_script(seven_script)
     write_file("bad.txt", "7:")
     write_file("none.txt", cardless_script)
     expect refusal("punch bad.txt script script").contains("can't be a label")
@@ -399,7 +410,7 @@ test "punch reports a mistake, then a file named twice, then other work, then no
 
 test "a stray colon is refused, and leaves the old deck" with scenarios {
   with_tool(() => {
-    _ = run_script(seven_script)
+    punch_script(seven_script)
     write_file("stray.txt", "set 1 | V0\nprint | V0\nHalt:  # done\nbell\n")
     expect refusal("punch stray.txt ops vars")
       == "brass-mill: stray.txt:3: \"Halt\" is a label that no branch goes to. If it's meant as an operation, remove the stray colon\n"
@@ -475,7 +486,7 @@ test "a card that jams is charged for its reads, and writes nothing" with scenar
 
 test "chains that are given in the wrong order are refused" with scenarios {
   with_tool(() => {
-    _ = run_script(sharing_script)
+    punch_script(sharing_script)
     expect refusal("run vars ops") == "brass-mill: vars: operation card 1 has an unknown code\n"
   })
 }
@@ -524,7 +535,7 @@ test "columns can be set by hand, and shown at the end" with scenarios {
 
       """
     for preset in ["V1", "V1000=1", "1=1", "V1=1000000000000000000"] {
-      expect run_command("run ops vars --set {preset}").exit_code == 2
+      expect refusal("run ops vars --set {preset}").contains("--set")
     }
   })
 }
@@ -535,7 +546,7 @@ test "--set takes a small v for the same column, which is still shown with a cap
     expect run_script("", "--set V0=7 --set v0=250 --set v999=-1 --columns").stdout
       .starts_with("V0 = 250\nV999 = -1\nfinished ")
     for preset in ["v=1", "v1000=1", "vV1=1", "Vv1=1"] {
-      expect run_command("run ops vars --set {preset}").exit_code == 2
+      expect refusal("run ops vars --set {preset}").contains("--set")
     }
   })
 }
@@ -644,6 +655,12 @@ const far_rota = "start 9999-01-01 00:00\nshift sun 23:59-00:00 rpm 1\n"
 fn squares_by_rota(text: Str, options: Str = "") -> CommandResult {
   write_file("rota", text)
   run_script(squares, "--rota rota {options}")
+}
+
+fn rota_refusal(text: Str) -> Text {
+  punch_script(squares)
+  write_file("rota", text)
+  refusal("run ops vars --rota rota")
 }
 
 test "a rota dates each answer, past days off and closed dates" with scenarios {
@@ -796,15 +813,10 @@ test "a rota changes only the times, which never go back, and the limit" (seed: 
 test "a bad rota is refused before the crank turns" with scenarios {
   with_tool(() => {
     clash = "start 1851-05-01 08:00\nshift mon-sat 05:00-14:00\nshift sun 22:00-06:00\n"
-    expect squares_by_rota(clash) == CommandResult {
-      exit_code: 2,
-      stderr: "brass-mill: rota:3: this shift overlaps the one on line 2\n",
-    }
-
-    expect squares_by_rota("start 1851-05-01 08:00")
-      == CommandResult { exit_code: 2, stderr: "brass-mill: rota: a \"shift\" line is missing\n" }
-    expect run_command("run ops vars --rota x")
-      == CommandResult { exit_code: 2, stderr: "brass-mill: \"x\": no such file or folder\n" }
+    expect rota_refusal(clash) == "brass-mill: rota:3: this shift overlaps the one on line 2\n"
+    expect rota_refusal("start 1851-05-01 08:00")
+      == "brass-mill: rota: a \"shift\" line is missing\n"
+    expect refusal("run ops vars --rota x") == "brass-mill: \"x\": no such file or folder\n"
   })
 }
 
@@ -814,7 +826,7 @@ const nights_rota = "start 1851-05-01 08:00\nshift mon-sat 22:00-06:00\n"
 test "a second --rota is refused" with scenarios {
   first = each("days.txt", "nights.txt", "missing.txt")
   with_tool(() => {
-    _ = run_script(seven_script)
+    punch_script(seven_script)
     write_file("days.txt", days_rota)
     write_file("nights.txt", nights_rota)
     expect refusal("run ops vars --rota {first} --rota nights.txt").contains("--rota")
@@ -935,22 +947,17 @@ test "list and --columns don't follow a script's capitals" with scenarios {
 test "capitals hide neither an overlap nor a missing label" with scenarios {
   clash = "Start 1851-05-01 08:00\nShift Mon-Sat 08:00-18:00\nshift SAT 17:00-19:00\n"
   with_tool(() => {
-    expect squares_by_rota(clash) == CommandResult {
-      exit_code: 2,
-      stderr: "brass-mill: rota:3: this shift overlaps the one on line 2\n",
-    }
+    expect rota_refusal(clash) == "brass-mill: rota:3: this shift overlaps the one on line 2\n"
 
     write_file("script", "Top: Bell\nWind NoWhere\n")
-    expect run_command("punch script ops vars") == CommandResult {
-      exit_code: 2,
-      stderr: "brass-mill: script:2: there's no label \"NoWhere\"\n",
-    }
+    expect refusal("punch script ops vars")
+      == "brass-mill: script:2: there's no label \"NoWhere\"\n"
   })
 }
 
 test "a target that could mean two labels is refused, and leaves the old deck" with scenarios {
   with_tool(() => {
-    _ = run_script(seven_script)
+    punch_script(seven_script)
     write_file("twins.txt", "Top: bell\nTOP: bell\nwind top\n")
     expect refusal("punch twins.txt ops vars")
       .starts_with(`brass-mill: twins.txt:3: "top" could mean the label "Top" or "TOP"`)
@@ -961,9 +968,8 @@ test "a message quotes a rota's line or an operation with its spaces and tabs" w
   gap = each("   ", "\t", " \t ")
   with_tool(() => {
     shift = "Shift{gap}Mon-Sat     08:00 - 18:00"
-    dated = squares_by_rota("Start   1851-05-01  08:00\n  {shift}{gap}# days\n")
-    expect dated.exit_code == 2 and dated.stdout == ""
-    expect dated.stderr.starts_with("brass-mill: rota:2: \"{shift}\" isn't like ")
+    expect rota_refusal("Start   1851-05-01  08:00\n  {shift}{gap}# days\n")
+      .starts_with("brass-mill: rota:2: \"{shift}\" isn't like ")
 
     write_file("script", "{each("", "top:")}{gap}Set{gap}1 000{gap}{each("| V0", "# many", "")}")
     expect refusal("punch script ops vars")
@@ -1035,9 +1041,7 @@ test "whatever a message quotes from a rota is found in it" (seed: u64) with sce
 test "capitals matter in the names of commands, options and files" with scenarios {
   with_tool(() => {
     expect run_script("bell").exit_code == 0
-    for command in ["Run ops vars", "run ops vars --Trace", "run OPS vars"] {
-      expect run_command(command).exit_code == 2
-    }
+    for command in ["Run ops vars", "run ops vars --Trace", "run OPS vars"] { _ = refusal(command) }
   })
 }
 
