@@ -1,47 +1,39 @@
 // These tests run the real main on a simulated machine.
-import file_details
 import random
 import server/scenarios {
   CommandResult, read_file, read_file_bytes, run_command, start_command, write_file,
 }
 import ./cards { Operation, Variable }
+import ./end_to_end/samples {
+  doubling_operations, doubling_variables, invoice, seven_script, squares,
+}
 import ./likely { Job }
 import ./model
 
-fn with_tool(scene: fn()) { scenarios.run(main, autostart: false, scene) }
+pub fn with_tool(scene: fn()) { scenarios.run(main, autostart: false, scene) }
 
-// Sets V1 to 99, adds it to itself, prints the sum and rings the bell.
-const doubling_operations: List<u8> = concat([
-  ['=', 0, 0, 0, 0, 0, 0, 0, 99],
-  ['+', 0, 0, 0, 0, 0, 0, 0, 0],
-  ['.', 0, 0, 0, 0, 0, 0, 0, 1],
-  ['!', 0, 0, 0, 0, 0, 0, 0, 0],
-])
-
-const doubling_variables: List<u8> = ['n', 0, 1, 'A', 0, 1, 'b', 0, 1, 'r', 0, 2, 'p', 0, 2]
-
-fn write_chains(operations: [u8], variables: [u8]) {
+pub fn write_chains(operations: [u8], variables: [u8]) {
   write_file("ops", operations)
   write_file("vars", variables)
 }
 
-fn run_bytes(operations: [u8], variables: [u8], options: Str = "") -> CommandResult {
+pub fn run_bytes(operations: [u8], variables: [u8], options: Str = "") -> CommandResult {
   write_chains(operations, variables)
   run_command("run ops vars {options}")
 }
 
-fn punch_script(text: [u8]) {
+pub fn punch_script(text: [u8]) {
   write_file("script", text)
   expect run_command("punch script ops vars") == CommandResult {}
 }
 
-fn run_script(text: [u8], options: Str = "") -> CommandResult {
+pub fn run_script(text: [u8], options: Str = "") -> CommandResult {
   punch_script(text)
   run_command("run ops vars {options}")
 }
 
 // Returns the message of a command that has to be refused, and to change and create no file.
-fn refusal(command: Str) -> Text {
+pub fn refusal(command: Str) -> Text {
   files = disk_files()
   message = late_refusal(command)
   expect disk_files() == files
@@ -49,7 +41,7 @@ fn refusal(command: Str) -> Text {
 }
 
 // The same, for a punch that can only be refused once it has begun to write.
-fn late_refusal(command: Str) -> Text {
+pub fn late_refusal(command: Str) -> Text {
   ran = run_command(command)
   expect ran.exit_code == 2 and ran.stdout == ""
   ran.stderr
@@ -128,298 +120,6 @@ test "a reader that goes away ends the tool with 141" with scenarios {
   })
 }
 
-test "a script is punched as bytes" with scenarios {
-  with_tool(() => {
-    punch_script("set 99 | V1\nadd | V1 keep, V1, V2\nprint 1 | V2\nbell")
-    expect read_file_bytes("ops") == doubling_operations
-    expect read_file_bytes("vars") == doubling_variables
-  })
-}
-
-test "punch writes nothing for a script with a mistake, and never over the script" with scenarios {
-  with_tool(() => {
-    write_file("script", "bell\nwhistle")
-    expect refusal("punch script ops vars")
-      == "brass-mill: script:2: \"whistle\" isn't an operation\n"
-
-    write_file("script", "bell")
-    expect refusal("punch script script vars").contains("three different files")
-    expect refusal("punch script ops ./script").contains("three different files")
-    expect late_refusal("punch script ops ./ops").contains("three different files")
-    expect read_file("script") == "bell"
-    expect refusal("punch script ops missing/vars")
-      == "brass-mill: \"missing/vars\": no such file or folder\n"
-  })
-}
-
-test "punch refuses a branch that may miss its label, and changes neither file" with scenarios {
-  lines = each(
-    "print\nwind end\n| print V1\nend: print | V2\nhalt\n| print V3\n",
-    "| test V0\nwind-if-zero end\nprint | V1\nend: print | V2\nhalt\n",
-    "| print V1\nwind end\nend: print | V2\nhalt\n",
-  )
-  with_tool(() => {
-    write_chains(doubling_operations, doubling_variables)
-    write_file("script", "set 11 | V1\nset 22 | V2\n{lines}")
-    message = refusal("punch script ops vars")
-    expect message.starts_with("brass-mill: script:4: ") and message.contains("may miss its label")
-
-    // With the distance that's suggested, the branch lands on `end: print | V2`.
-    guess = message.words().last() else ""
-    mended = lines.replace(" end\n", " end {guess}\n")
-    expect run_script("set 11 | V1\nset 22 | V2\n{mended}").stdout.contains("  22\nfinished")
-  })
-}
-
-test "spare cards under a branch are taken as used" with scenarios {
-  text = """
-    set 2 | V10
-    set 3 | V20
-    set 1 | V1
-    row: print | V10 keep
-    wind-if-nonzero row +0 | V20 keep
-    | print V20, test V30 keep
-    again: subtract
-    | first V10, second V1 keep, result V10
-    wind-if-nonzero again
-    | test V10 keep
-    bell
-    """
-  with_tool(() => {
-    expect run_script(text) == CommandResult {
-      stdout: """
-        0d 00:00:28  2
-        0d 00:00:52  3
-        0d 00:01:50  bell
-        finished after 55 turns: 1 minute 50 seconds at 30 turns a minute
-
-        """,
-    }
-  })
-}
-
-test "a lone CR ends a comment, so the cards after it are punched" with scenarios {
-  with_tool(() => {
-    expect run_script("# Prints 3.\rset 3 | V0  # three\rprint | V0\r\nbell\r") == CommandResult {
-      stdout: """
-        0d 00:00:18  3
-        0d 00:00:22  bell
-        finished after 11 turns: 22 seconds at 30 turns a minute
-
-        """,
-    }
-  })
-}
-
-// The operations of either are in step with the variables of the other, and give a third answer.
-const old_script = "set 6 | V0\nset 2 | V1\nadd | V0 keep, V0, V2\nprint | V2"
-const new_script = "set 7 | V0\nset 3 | V1\nmultiply | V0, V1, V2\nprint | V2"
-
-test "a punch to a name that can't be a file leaves the old deck as it was" with scenarios {
-  name = each("missing/chain", ".", "ops/", "vars/", "new/", "script/chain")
-  outputs = each("ops {name}", "{name} vars")
-  with_tool(() => {
-    old_run = run_script(old_script)
-    write_file("script", new_script)
-    _ = refusal("punch script {outputs}")
-    expect run_command("run ops vars") == old_run
-  })
-}
-
-test "whatever stops a punch, its chains run as the old deck, the new, or not at all"
-    with scenarios {
-  with_tool(() => {
-    new_run = run_script(new_script)
-    old_run = run_script(old_script)
-    write_file("script", new_script)
-    punched = simulate(() => run_command("punch script ops vars"))
-
-    left = run_command("run ops vars")
-    is_refused = left.exit_code == 2 and left.stdout == ""
-    expect left == new_run or (punched.exit_code != 0 and (left == old_run or is_refused))
-    expect run_script(new_script) == new_run
-  })
-}
-
-const seven_script = "# Prints 7.\nset 7 | V0\nprint | V0\nbell\n"
-
-test "punch *.txt writes no cards over the other scripts" with scenarios {
-  with_tool(() => {
-    write_file("a.txt", "set 1 | V0\nprint | V0\n")
-    write_file("b.txt", seven_script)
-    write_file("c.txt", "bell\n")
-    expect refusal("punch a.txt b.txt c.txt")
-      == "brass-mill: b.txt: this file isn't a chain of operation cards. Remove it first if it's really to be replaced\n"
-    expect refusal("punch a.txt new c.txt")
-      == "brass-mill: c.txt: this file isn't a chain of variable cards. Remove it first if it's really to be replaced\n"
-  })
-}
-
-test "a punch with its files in the wrong order spares the script" with scenarios {
-  with_tool(() => {
-    // This branch's code is #, so its chain reads as a script with just a comment.
-    punch_script("wind-if-nonzero end | V0\nbell\nend:")
-    expect refusal("punch ops vars script").starts_with("brass-mill: vars: this file isn't ")
-  })
-}
-
-const stopped_line = "This deck was only half punched. Punch it again.\n"
-
-test "what a punch leaves, given two names for one new file, can be punched over" with scenarios {
-  files = each("left vars", "ops left")
-  with_tool(() => {
-    write_file("script", seven_script)
-    expect late_refusal("punch script left ./left").contains("three different files")
-    expect read_file("left") == stopped_line
-    expect run_command("punch script {files}") == CommandResult {}
-  })
-}
-
-test "a stopped punch's line isn't replaced if it comes after cards" with scenarios {
-  with_tool(() => {
-    write_file("script", seven_script)
-    write_file("vars", concat(["a\u{0}\u{0}".repeat(piece_size / 3), stopped_line]))
-    expect refusal("punch script ops vars").starts_with("brass-mill: vars: this file isn't ")
-  })
-}
-
-type Piece =
-  | operations(List<Operation>)
-  | variables(List<Variable>)
-  | stopped_line
-  | script
-  | byte(u8)
-
-// What a chain's name leads to before a punch. With no first piece, it's missing.
-data OldFile { first: Piece?, second: Piece?, is_linked: Bool }
-
-fn Piece.bytes(self) -> List<u8> {
-  match self {
-    :operations(chain) => cards.punch_operations(chain)
-    :variables(chain) => cards.punch_variables(chain)
-    :stopped_line => copy stopped_line.bytes
-    :script => copy seven_script.bytes
-    :byte(byte) => [byte]
-  }
-}
-
-// Returns the name of the file itself, which is another if `name` is a link.
-fn OldFile.put_at(self, name: Str) -> Text {
-  real_name = if @is_linked { "real-{name}" } else { "{name}" }
-  if @is_linked {
-    scenarios.main_host().run_function(() => {
-      file_details.make_symlink_below(io.Folder.open_to_edit("."), name, real_name)
-    })
-  }
-
-  if @first is some(piece) {
-    write_file(real_name, piece.bytes() + (@second?.bytes() else []))
-  }
-
-  real_name
-}
-
-// Whether a file holds something that isn't this chain's cards, as `list` judges them.
-fn holds_other_work(name: Str, chain: Chain) -> Bool {
-  held = read_file_bytes(name) else return false
-  write_file("empty", "")
-  files = if chain == :operations { "{name} empty" } else { "empty {name}" }
-  held != stopped_line.bytes and run_command("list {files}").exit_code != 0
-}
-
-test "punch replaces only its chain's cards or a stopped punch's line, and never with no cards" (
-  old_operations: OldFile,
-  old_variables: OldFile,
-  operation: Operation?,
-  variable: Variable?,
-) with scenarios {
-  var deck = Deck { operations: [], variables: [] }, text = "{cardless_script}"
-  if operation is some(card) { deck.operations.push(card) }
-  if variable is some(card) { deck.variables.push(card) }
-  listing.each_line(deck, line => text.add("{line}\n"))
-  with_tool(() => {
-    (operations, variables) = (old_operations.put_at("ops"), old_variables.put_at("vars"))
-    held = (read_file_bytes(operations) else []) + (read_file_bytes(variables) else [])
-    write_file("script", text)
-    command = "punch script ops vars"
-    if holds_other_work(operations, :operations) {
-      expect refusal(command).starts_with("brass-mill: ops: this file isn't ")
-    } else if holds_other_work(variables, :variables) {
-      expect refusal(command).starts_with("brass-mill: vars: this file isn't ")
-    } else if operation is none and variable is none and not held.is_empty() {
-      expect refusal(command).contains("no cards")
-    } else {
-      expect run_command(command) == CommandResult {}
-      expect read_file_bytes(operations) == cards.punch_operations(deck.operations)
-      expect read_file_bytes(variables) == cards.punch_variables(deck.variables)
-    }
-  })
-}
-
-const cardless_script = "# Nothing yet.\n\nstart:\n"
-
-test "a script with no cards doesn't wipe a deck" with scenarios {
-  text = each(cardless_script, "")
-  with_tool(() => {
-    punch_script(seven_script)
-    write_file("none.txt", text)
-    expect refusal("punch none.txt ops vars")
-      == "brass-mill: none.txt: this script has no cards. Remove the old chains first if they're really to be emptied\n"
-    expect run_command("run ops vars") == CommandResult {
-      stdout: """
-        0d 00:00:18  7
-        0d 00:00:22  bell
-        finished after 11 turns: 22 seconds at 30 turns a minute
-
-        """,
-    }
-  })
-}
-
-test "a script with no cards is refused even over a stopped punch's line" with scenarios {
-  with_tool(() => {
-    write_file("none.txt", "# Nothing yet.\n")
-    write_file("half.ops", stopped_line)
-    expect refusal("punch none.txt half.ops new.vars").contains("no cards")
-  })
-}
-
-test "a script with no cards is punched to new or empty files" with scenarios {
-  with_tool(() => {
-    write_file("none.txt", cardless_script)
-    for files in ["ops vars", "ops vars", "ops /dev/null"] {
-      expect run_command("punch none.txt {files}") == CommandResult {}
-      expect read_file("ops") == "" and read_file("vars") == ""
-    }
-  })
-}
-
-test "punch reports a mistake, then a file named twice, then other work, then no cards"
-    with scenarios {
-  with_tool(() => {
-    punch_script(seven_script)
-    write_file("bad.txt", "7:")
-    write_file("none.txt", cardless_script)
-    expect refusal("punch bad.txt script script").contains("can't be a label")
-    expect refusal("punch none.txt script script").contains("three different files")
-    expect refusal("punch none.txt script none.txt").contains("three different files")
-    expect refusal("punch none.txt ops script").contains("script: this file isn't")
-    expect refusal("punch none.txt ops new").contains("no cards")
-  })
-}
-
-test "a stray colon is refused, and leaves the old deck" with scenarios {
-  with_tool(() => {
-    punch_script(seven_script)
-    write_file("stray.txt", "set 1 | V0\nprint | V0\nHalt:  # done\nbell\n")
-    expect refusal("punch stray.txt ops vars")
-      == "brass-mill: stray.txt:3: \"Halt\" is a label that no branch goes to. If it's meant as an operation, remove the stray colon\n"
-
-    write_file("labels.txt", "print: print | V0\nwind HALT\nbell\nhalt:\n")
-    expect run_command("punch labels.txt ops vars") == CommandResult {}
-  })
-}
-
 test "the other faults name their card" with scenarios {
   with_tool(() => {
     expect run_script("set 999999999999999999 | V0\nadd | V0 keep, V0, V0").stderr
@@ -491,10 +191,8 @@ test "chains that are given in the wrong order are refused" with scenarios {
   })
 }
 
-const squares: [u8] = embed "../decks/squares.txt"
 const slipped: [u8] = embed "../decks/slipped.txt"
 const pi: [u8] = embed "../decks/pi.txt"
-const invoice: [u8] = embed "../decks/invoice.txt"
 
 test "the sample decks" with scenarios {
   with_tool(() => {
@@ -513,13 +211,6 @@ test "the sample decks" with scenarios {
     // Cutting each term short leaves the sum 44 below pi's true ...79323.
     expect run_script(pi).stdout.contains("  3.14159265358979279\n")
     expect run_script(invoice).stdout.contains("  67.25\n")
-  })
-}
-
-test "what list prints runs as the first deck did" with scenarios {
-  with_tool(() => {
-    first_run = run_script(invoice)
-    expect run_script(run_command("list ops vars").stdout) == first_run
   })
 }
 
@@ -952,15 +643,6 @@ test "capitals hide neither an overlap nor a missing label" with scenarios {
     write_file("script", "Top: Bell\nWind NoWhere\n")
     expect refusal("punch script ops vars")
       == "brass-mill: script:2: there's no label \"NoWhere\"\n"
-  })
-}
-
-test "a target that could mean two labels is refused, and leaves the old deck" with scenarios {
-  with_tool(() => {
-    punch_script(seven_script)
-    write_file("twins.txt", "Top: bell\nTOP: bell\nwind top\n")
-    expect refusal("punch twins.txt ops vars")
-      .starts_with(`brass-mill: twins.txt:3: "top" could mean the label "Top" or "TOP"`)
   })
 }
 

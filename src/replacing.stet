@@ -6,7 +6,7 @@ part of main
 const half_punched = "This deck was only half punched. Punch it again.\n"
 
 // A file that's to be replaced may be of any size, so it's read in pieces that end with a card.
-const piece_size = 4096 * cards.operation_card_size * cards.variable_card_size
+pub const piece_size = 4096 * cards.operation_card_size * cards.variable_card_size
 
 // The refusals come in the order in which they're reported, and before either file is changed.
 fn replace_deck(deck: Deck, source: cli.File, operations: cli.File, variables: cli.File) {
