@@ -5,9 +5,8 @@ import server/scenarios {
 }
 import ./cards { Operation, Variable }
 import ./end_to_end/samples {
-  doubling_operations, doubling_variables, invoice, seven_script, squares,
+  any_job, doubling_operations, doubling_variables, invoice, options_for, seven_script, squares,
 }
-import ./likely { Job }
 import ./model
 
 pub fn with_tool(scene: fn()) { scenarios.run(main, autostart: false, scene) }
@@ -231,17 +230,6 @@ test "columns can be set by hand, and shown at the end" with scenarios {
   })
 }
 
-test "--set takes a small v for the same column, which is still shown with a capital"
-    with scenarios {
-  with_tool(() => {
-    expect run_script("", "--set V0=7 --set v0=250 --set v999=-1 --columns").stdout
-      .starts_with("V0 = 250\nV999 = -1\nfinished ")
-    for preset in ["v=1", "v1000=1", "vV1=1", "Vv1=1"] {
-      expect refusal("run ops vars --set {preset}").contains("--set")
-    }
-  })
-}
-
 test "a trace shows each card that's drawn, and changes nothing else" with scenarios {
   with_tool(() => {
     plain = run_script(squares)
@@ -293,20 +281,6 @@ table expected_ending(end: Str) -> (Text, Int) {
   else       => ("stopped", 1)
 }
 
-fn any_job(edit rng: random.Rng) -> Job {
-  columns = List.filled_by(4, _ => likely.any_number(edit rng, 12))
-  Job { deck: likely.deck(edit rng), columns }.scattered(edit rng)
-}
-
-fn options_for(job: Job, limit: Int) -> Text {
-  var options = "--columns --max-turns {limit}"
-  for column, number in job.columns {
-    if number != 0 { options.add(" --set V{column}={number}") }
-  }
-
-  options
-}
-
 test "a run prints what the model does, with or without a trace" (seed: u64) with scenarios {
   var rng = random.new(seed)
   job = any_job(edit rng)
@@ -340,175 +314,15 @@ test "a run of 20 million turns prints what the model does" with scenarios {
   })
 }
 
-const week_rota = "start 1851-05-03 17:59  # a Saturday\nshift mon-sat 08:00-18:00\n"
-const far_rota = "start 9999-01-01 00:00\nshift sun 23:59-00:00 rpm 1\n"
-
-fn squares_by_rota(text: Str, options: Str = "") -> CommandResult {
+pub fn squares_by_rota(text: Str, options: Str = "") -> CommandResult {
   write_file("rota", text)
   run_script(squares, "--rota rota {options}")
 }
 
-fn rota_refusal(text: Str) -> Text {
+pub fn rota_refusal(text: Str) -> Text {
   punch_script(squares)
   write_file("rota", text)
   refusal("run ops vars --rota rota")
-}
-
-test "a rota dates each answer, past days off and closed dates" with scenarios {
-  with_tool(() => {
-    expect squares_by_rota("{week_rota}closed 1851-05-05\n") == CommandResult {
-      stdout: """
-        Sat 1851-05-03 17:59:40  9
-        Tue 1851-05-06 08:00:52  4
-        Tue 1851-05-06 08:02:02  1
-        Tue 1851-05-06 08:02:24  bell
-        finished after 102 turns: 3 minutes 24 seconds of cranking in 2 shifts, ending Tue 1851-05-06 08:02:24
-
-        """,
-    }
-  })
-}
-
-test "each shift has its pace, and a closed date spares the night shift before it" with scenarios {
-  text = "closed 1900-02-28\rshift sat-wed 22:00-06:00 rpm 7\r\n\nshift wed-thu 06:00-06:02\n"
-    + "shift thu 06:02-14:00 rpm 45\nstart 1900-02-28 05:57\n"
-  with_tool(() => {
-    expect squares_by_rota(text, "--rpm 25") == CommandResult {
-      stdout: """
-        Wed 1900-02-28 05:59:51  9
-        Thu 1900-03-01 06:01:24  4
-        Thu 1900-03-01 06:02:26  1
-        Thu 1900-03-01 06:02:41  bell
-        finished after 102 turns: 5 minutes 41 seconds of cranking in 3 shifts, ending Thu 1900-03-01 06:02:41
-
-        """,
-    }
-  })
-}
-
-test "an answer that fills a shift is dated at its end, and the next card in the next"
-    with scenarios {
-  options = "--trace --rpm 20 --max-turns 21"
-  with_tool(() => {
-    expect squares_by_rota("{week_rota}closed 1851-05-05\n", options) == CommandResult {
-      exit_code: 3,
-      stdout: """
-        Sat 1851-05-03 17:59:00  set 3                    | set V0                                        # 1 | 1
-        Sat 1851-05-03 17:59:06  set 1                    | set V1                                        # 2 | 2
-        Sat 1851-05-03 17:59:12  multiply                 | first V0 keep, second V0 keep, result V2      # 3 | 3-5
-        Sat 1851-05-03 17:59:39  print                    | print V2                                      # 4 | 6
-        Sat 1851-05-03 18:00:00  9
-        Tue 1851-05-06 08:00:00  subtract                 | first V0, second V1 keep, result V0           # 5 | 7-9
-        gave up after 26 turns: 1 minute 18 seconds of cranking in 2 shifts, ending Tue 1851-05-06 08:00:18
-
-        """,
-    }
-  })
-}
-
-test "a card that's drawn before until is finished in the next shift" with scenarios {
-  text = "{week_rota}until 1851-05-04 03:00\n"
-  with_tool(() => {
-    expect squares_by_rota(text, "--columns --max-turns 100") == CommandResult {
-      exit_code: 3,
-      stdout: """
-        Sat 1851-05-03 17:59:40  9
-        V0 = 2
-        V1 = 1
-        gave up after 41 turns: 1 minute 22 seconds of cranking in 2 shifts, ending Mon 1851-05-05 08:00:22
-
-        """,
-    }
-  })
-}
-
-test "midnight belongs to the new day, and years go past 9999" with scenarios {
-  with_tool(() => {
-    expect squares_by_rota(far_rota) == CommandResult {
-      stdout: """
-        Mon 9999-05-17 00:00:00  9
-        Mon 10000-01-24 00:00:00  4
-        Mon 10000-09-25 00:00:00  1
-        Mon 10000-12-11 00:00:00  bell
-        finished after 102 turns: 1 hour 42 minutes of cranking in 102 shifts, ending Mon 10000-12-11 00:00:00
-
-        """,
-    }
-  })
-}
-
-test "a run of no turns ends at start" with scenarios {
-  with_tool(() => {
-    expect squares_by_rota(far_rota, "--max-turns 0") == CommandResult {
-      exit_code: 3,
-      stdout: "gave up after 0 turns: 0 seconds of cranking in 0 shifts, ending Fri 9999-01-01 00:00:00\n",
-    }
-  })
-}
-
-test "an until that isn't after start allows no turn" with scenarios {
-  until = each("1851-05-03 17:59", "1851-05-03 17:58", "0001-01-01 00:00")
-  with_tool(() => {
-    expect squares_by_rota("{week_rota}until {until}") == CommandResult {
-      exit_code: 3,
-      stdout: "gave up after 0 turns: 0 seconds of cranking in 0 shifts, ending Sat 1851-05-03 17:59:00\n",
-    }
-  })
-}
-
-test "a card that's out of step is traced when its first turn would have begun" with scenarios {
-  with_tool(() => {
-    write_file("rota", week_rota)
-    stopped = run_script("bell\nprint", "--rota rota --rpm 2 --trace")
-    expect stopped.exit_code == 1
-    expect stopped.stdout.lines()[2].starts_with("Mon 1851-05-05 08:00:00  print ")
-    expect stopped.stdout.lines()[3]
-      == "stopped after 2 turns: 1 minute of cranking in 1 shift, ending Sat 1851-05-03 18:00:00"
-  })
-}
-
-fn without_times(ran: CommandResult) -> CommandResult {
-  lines = ran.stdout.lines().map(line => line.cut_text("  ").1 else line.cut(':').0)
-  CommandResult { ..ran, stdout: lines.join("\n") }
-}
-
-test "a rota changes only the times, which never go back, and the limit" (seed: u64)
-    with scenarios {
-  var rng = random.new(seed)
-  job = any_job(edit rng)
-  (limit, days) = (rng.below(1500), rng.below(30))
-  flags = if rng.below(2) == 0 { "--trace" } else { "" }
-
-  // Each day has room for 3 * 7 + 30 turns.
-  text = """
-    start 1851-05-01 12:00
-    shift mon-sun 23:58-00:01 rpm 7
-    shift mon-sun 00:01-00:02
-    until 1851-05-{(1 + days).zero_pad(2)} 12:00
-    """
-  with_tool(() => {
-    plain = run_bytes(
-      cards.punch_operations(job.deck.operations),
-      cards.punch_variables(job.deck.variables),
-      "{options_for(job, min(limit, days * 51))} {flags}",
-    )
-    write_file("rota", text)
-    dated = run_command("run ops vars --rota rota {options_for(job, limit)} {flags}")
-    expect without_times(dated) == without_times(plain)
-
-    timed_lines = dated.stdout.lines().filter(line => line.contains("  "))
-    expect timed_lines.map(line => line[4..23]).is_sorted()
-  })
-}
-
-test "a bad rota is refused before the crank turns" with scenarios {
-  with_tool(() => {
-    clash = "start 1851-05-01 08:00\nshift mon-sat 05:00-14:00\nshift sun 22:00-06:00\n"
-    expect rota_refusal(clash) == "brass-mill: rota:3: this shift overlaps the one on line 2\n"
-    expect rota_refusal("start 1851-05-01 08:00")
-      == "brass-mill: rota: a \"shift\" line is missing\n"
-    expect refusal("run ops vars --rota x") == "brass-mill: \"x\": no such file or folder\n"
-  })
 }
 
 const days_rota = "start 1851-05-01 08:00\nshift mon-sat 08:00-18:00\n"
@@ -559,171 +373,6 @@ test "any option but --rota may be repeated, in any order" (given: List<GivenOpt
     } else {
       expect plain.exit_code == 0 and run_command(command) == plain
     }
-  })
-}
-
-const capital_squares = """
-  Set 3 | v0
-  SET 1 | V1
-  Again: Multiply | v0 Keep, V0 KEEP, v2
-  Print | v2
-  Subtract | v0, v1 keep, v0
-  Wind-If-Nonzero again | v0 Keep
-  Bell
-  """
-
-test "a script with capitals runs and is traced as one without" with scenarios {
-  options = each("", "--trace --columns")
-  with_tool(() => {
-    expect run_script(capital_squares, options) == run_script(squares, options)
-  })
-}
-
-test "a rota with capitals dates a run" with scenarios {
-  text = """
-    Start 1851-05-03 17:59
-    Shift Mon-SAT 08:00-18:00
-    SHIFT Sun 14:00-14:01 RPM 20
-    Closed 1851-05-05
-    Until 1851-10-11 17:00
-    """
-  with_tool(() => {
-    write_file("rota", text)
-    expect run_script(capital_squares, "--rota rota") == CommandResult {
-      stdout: """
-        Sat 1851-05-03 17:59:40  9
-        Tue 1851-05-06 08:00:12  4
-        Tue 1851-05-06 08:01:22  1
-        Tue 1851-05-06 08:01:44  bell
-        finished after 102 turns: 3 minutes 44 seconds of cranking in 3 shifts, ending Tue 1851-05-06 08:01:44
-
-        """,
-    }
-  })
-}
-
-test "list and --columns don't follow a script's capitals" with scenarios {
-  text = """
-    ADD | First v0 Keep, v1, V2
-    WIND-IF-NEGATIVE OWING owing | TEST v2 kEEp
-    Bell
-    Halt
-    Owing: Print 2
-    | PRINT v2 Keep
-    """
-  with_tool(() => {
-    expect run_script(text, "--set V0=7 --set v0=250 --set v1=-1175 --columns") == CommandResult {
-      stdout: """
-        0d 00:00:40  -9.25
-        V0 = 250
-        V2 = -925
-        finished after 20 turns: 40 seconds at 30 turns a minute
-
-        """,
-    }
-
-    expect run_command("list ops vars") == CommandResult {
-      stdout: """
-        add                      | first V0 keep, second V1, result V2           # 1 | 1-3
-        wind-if-negative +2 +0   | test V2 keep                                  # 2 | 4
-        bell                                                                     # 3
-        halt                                                                     # 4
-        print 2                  | print V2 keep                                 # 5 | 5
-
-        """,
-    }
-  })
-}
-
-test "capitals hide neither an overlap nor a missing label" with scenarios {
-  clash = "Start 1851-05-01 08:00\nShift Mon-Sat 08:00-18:00\nshift SAT 17:00-19:00\n"
-  with_tool(() => {
-    expect rota_refusal(clash) == "brass-mill: rota:3: this shift overlaps the one on line 2\n"
-
-    write_file("script", "Top: Bell\nWind NoWhere\n")
-    expect refusal("punch script ops vars")
-      == "brass-mill: script:2: there's no label \"NoWhere\"\n"
-  })
-}
-
-test "a message quotes a rota's line or an operation with its spaces and tabs" with scenarios {
-  gap = each("   ", "\t", " \t ")
-  with_tool(() => {
-    shift = "Shift{gap}Mon-Sat     08:00 - 18:00"
-    expect rota_refusal("Start   1851-05-01  08:00\n  {shift}{gap}# days\n")
-      .starts_with("brass-mill: rota:2: \"{shift}\" isn't like ")
-
-    write_file("script", "{each("", "top:")}{gap}Set{gap}1 000{gap}{each("| V0", "# many", "")}")
-    expect refusal("punch script ops vars")
-      == "brass-mill: script:1: \"Set{gap}1 000\" isn't an operation\n"
-  })
-}
-
-table Gap | text: Str {
-  space   | " "
-  spaces  | "   "
-  tab     | "\t"
-  mixed   | " \t "
-}
-
-// Writes good lines with drawn gaps and capitals, and with some of their words dropped or doubled.
-fn mistyped(lines: [Str], edit rng: random.Rng) -> Text {
-  var text = ""
-  for line in lines {
-    for word in line.words() {
-      for _ in 0..if rng.below(8) == 0 { 2 * rng.below(2) } else { 1 } {
-        text.add("{Gap.all[rng.below(Gap.all.size)].text}{word}")
-      }
-    }
-
-    text.add("\n")
-  }
-
-  likely.any_capitals(edit rng, text)
-}
-
-fn quotes_in(message: Str) -> List<Str> {
-  pieces = message.split('"').list()
-  List.filled_by(pieces.size / 2, at => pieces[2 * at + 1])
-}
-
-test "whatever a message quotes from a script is found in it" (seed: u64) with scenarios {
-  var rng = random.new(seed)
-  lines = [
-    "top : set 3 | set V0 # three",
-    "divide 2 | first V0 keep , V1 , V2",
-    "wind-if-zero top +0 | V2",
-  ]
-  text = mistyped(lines, edit rng)
-  with_tool(() => {
-    write_file("script", text)
-    for quote in quotes_in(run_command("punch script ops vars").stderr) {
-      expect text.contains(quote)
-    }
-  })
-}
-
-test "whatever a message quotes from a rota is found in it" (seed: u64) with scenarios {
-  var rng = random.new(seed)
-  lines = [
-    "start 1851-05-01 08:00 # a Thursday",
-    "shift fri 22:00-06:00 rpm 20",
-    "closed 1851-06-09",
-    "until 1851-10-11 17:00",
-  ]
-  text = mistyped(lines, edit rng)
-  with_tool(() => {
-    // An example after "isn't like", and the name of a missing line, are the program's own words.
-    message = squares_by_rota(text).stderr.cut_text("isn't like").0
-    if message.ends_with(" missing\n") { return }
-    for quote in quotes_in(message) { expect text.contains(quote) }
-  })
-}
-
-test "capitals matter in the names of commands, options and files" with scenarios {
-  with_tool(() => {
-    expect run_script("bell").exit_code == 0
-    for command in ["Run ops vars", "run ops vars --Trace", "run OPS vars"] { _ = refusal(command) }
   })
 }
 

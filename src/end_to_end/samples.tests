@@ -1,4 +1,6 @@
 // The decks that several files of tests use.
+import random
+import ../likely { Job }
 
 pub const squares: [u8] = embed "../../decks/squares.txt"
 pub const invoice: [u8] = embed "../../decks/invoice.txt"
@@ -13,3 +15,18 @@ pub const doubling_operations: List<u8> = concat([
 ])
 
 pub const doubling_variables: List<u8> = ['n', 0, 1, 'A', 0, 1, 'b', 0, 1, 'r', 0, 2, 'p', 0, 2]
+
+pub fn any_job(edit rng: random.Rng) -> Job {
+  columns = List.filled_by(4, _ => likely.any_number(edit rng, 12))
+  Job { deck: likely.deck(edit rng), columns }.scattered(edit rng)
+}
+
+// The options that set a job's columns, and show them at the end.
+pub fn options_for(job: Job, limit: Int) -> Text {
+  var options = "--columns --max-turns {limit}"
+  for column, number in job.columns {
+    if number != 0 { options.add(" --set V{column}={number}") }
+  }
+
+  options
+}
