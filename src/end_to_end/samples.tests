@@ -6,6 +6,16 @@ pub const squares: [u8] = embed "../../decks/squares.txt"
 pub const invoice: [u8] = embed "../../decks/invoice.txt"
 pub const seven_script = "# Prints 7.\nset 7 | V0\nprint | V0\nbell\n"
 
+// If the division leaves no remainder, the branch slips the variable chain by a card.
+pub const sharing_script = """
+  divide 2           | V0 keep, V1 keep, V2
+  print 2            | V2
+  remainder          | V0, V1 keep, V3
+  wind-if-zero +0 +1 | V3 keep  # slips on purpose
+  print              | V3 keep
+  halt               | first V9
+  """
+
 // Sets V1 to 99, adds it to itself, prints the sum and rings the bell.
 pub const doubling_operations: List<u8> = concat([
   ['=', 0, 0, 0, 0, 0, 0, 0, 99],
