@@ -2,40 +2,51 @@
 import ./cards { Column, Condition, Operation, Variable }
 import ./mill { Number, Places }
 
+// The word that an operation begins with. Only a branch has a condition.
+pub table OperationName | word: Str          | condition: Condition? {
+  add                   | "add"              | none
+  subtract              | "subtract"         | none
+  multiply              | "multiply"         | none
+  divide                | "divide"           | none
+  remainder             | "remainder"        | none
+  set                   | "set"              | none
+  print                 | "print"            | none
+  wind                  | "wind"             | :always
+  wind_if_zero          | "wind-if-zero"     | :zero
+  wind_if_nonzero       | "wind-if-nonzero"  | :nonzero
+  wind_if_negative      | "wind-if-negative" | :negative
+  bell                  | "bell"             | none
+  halt                  | "halt"             | none
+}
+
+table name_of(operation: Operation) -> OperationName {
+  :work(:add)         => :add
+  :work(:subtract)    => :subtract
+  :work(:multiply(_)) => :multiply
+  :work(:divide(_))   => :divide
+  :work(:remainder)   => :remainder
+  :set(_)             => :set
+  :print(_)           => :print
+  :wind(:always, _)   => :wind
+  :wind(:zero, _)     => :wind_if_zero
+  :wind(:nonzero, _)  => :wind_if_nonzero
+  :wind(:negative, _) => :wind_if_negative
+  :bell               => :bell
+  :halt               => :halt
+}
+
 pub fn operation_text(operation: Operation) -> Text {
+  word = name_of(operation).word
   match operation {
-    :work(:add) => "add"
-    :work(:subtract) => "subtract"
-    :work(:multiply(places)) => with_places("multiply", places)
-    :work(:divide(places)) => with_places("divide", places)
-    :work(:remainder) => "remainder"
-    :set(number) => "set {number}"
-    :print(places) => with_places("print", places)
-    :wind(condition, winding) => {
-      "{wind_word(condition)} {signed(winding.operations)} {signed(winding.variables)}"
-    }
-    :bell => "bell"
-    :halt => "halt"
+    :work(:multiply(places) | :divide(places)) | :print(places) => with_places(word, places)
+    :set(number) => "{word} {number}"
+    :wind(_, winding) => "{word} {signed(winding.operations)} {signed(winding.variables)}"
+    :work(:add | :subtract | :remainder) | :bell | :halt => word
   }
 }
 
 pub fn variable_text(variable: Variable) -> Text {
   "{variable.role} V{variable.column}{if variable.keeps { " keep" } else { "" }}"
-}
-
-pub table wind_word(condition: Condition) -> Str {
-  :always   => "wind"
-  :zero     => "wind-if-zero"
-  :nonzero  => "wind-if-nonzero"
-  :negative => "wind-if-negative"
-}
-
-// Whether a word is an operation's name, in any capitals.
-pub fn is_operation_word(word: Str) -> Bool {
-  name = word.lower_ascii()
-  name is "add" | "subtract" | "multiply" | "divide" | "remainder"
-    or name is "set" | "print" | "bell" | "halt"
-    or Condition.all.any(condition => wind_word(condition) == name)
 }
 
 fn with_places(word: Str, places: Places) -> Text {
@@ -44,6 +55,11 @@ fn with_places(word: Str, places: Places) -> Text {
 
 pub fn signed(distance: Int) -> Text {
   if distance < 0 { "{distance}" } else { "+{distance}" }
+}
+
+// Reads an operation's name, in any capitals.
+pub fn parse_operation_name(word: Str) -> OperationName? {
+  OperationName.all.first_where(name => word.equals_no_case_ascii(name.word))
 }
 
 // Reads a column's name, such as "V12" or "v12".

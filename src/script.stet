@@ -9,7 +9,7 @@
 import ./cards { Condition, Deck, Operation, Role, Variable, Winding }
 import ./labels { Labels, Position }
 import ./mill { Places }
-import ./notation
+import ./notation { OperationName }
 import ./own_cards { Doubt, Tally }
 import ./text_file { Mistake, Problem }
 
@@ -87,7 +87,9 @@ fn Draft.add_line(edit self, line: Str, line_number: Int) fails Problem {
   if after_colon is not none {
     label = before_colon.trim()
     @add_label(label)
-    if operation.is_empty() and notation.is_operation_word(label) { @strays[label] = line_number }
+    if operation.is_empty() and notation.parse_operation_name(label) is not none {
+      @strays[label] = line_number
+    }
   }
 
   roles = if operation.is_empty() { [] } else { @add_operation(operation, line_number) }
@@ -116,9 +118,9 @@ fn Draft.add_operation(edit self, text: Str, line_number: Int) -> List<Role> fai
   from text
 
   words = text.words().list()
-  name = words[0].lower_ascii()
+  name = notation.parse_operation_name(words[0]) else fail not_an_operation(text)
   var takes_label = false
-  operation = if Condition.all.first_where(c => notation.wind_word(c) == name) is some(condition) {
+  operation = if name.condition is some(condition) {
     (operations_target, variables_target) = match words[1..] {
       [label] if is_label(label) => (label, label)
       [for_operations, for_variables] => (for_operations, for_variables)
@@ -138,7 +140,7 @@ fn Draft.add_operation(edit self, text: Str, line_number: Int) -> List<Role> fai
 
     Operation.wind(condition, Winding { operations: 0, variables: 0 })
   } else {
-    parse_operation(name, words[1..]) else fail Problem { message: "\"{text}\" isn't an operation" }
+    parse_operation(name, words[1..]) else fail not_an_operation(text)
   }
 
   roles = cards.roles_for(operation)
@@ -147,22 +149,24 @@ fn Draft.add_operation(edit self, text: Str, line_number: Int) -> List<Role> fai
   roles
 }
 
-// `name` is in small letters. Returns none unless it's an operation that takes this many operands.
-fn parse_operation(name: Str, operands: [Str]) -> Operation? fails Problem {
+fn not_an_operation(text: Str) -> Problem { Problem { message: "\"{text}\" isn't an operation" } }
+
+// Reads any operation but a branch. Returns none unless it takes this many operands.
+fn parse_operation(name: OperationName, operands: [Str]) -> Operation? fails Problem {
   match (name, operands) {
-    ("add", []) => :work(:add)
-    ("subtract", []) => :work(:subtract)
-    ("multiply", []) => :work(:multiply(0))
-    ("multiply", [places]) => :work(:multiply(parse_places(places)))
-    ("divide", []) => :work(:divide(0))
-    ("divide", [places]) => :work(:divide(parse_places(places)))
-    ("remainder", []) => :work(:remainder)
-    ("set", [number]) => :set(notation.parse_number(number)
+    (:add, []) => :work(:add)
+    (:subtract, []) => :work(:subtract)
+    (:multiply, []) => :work(:multiply(0))
+    (:multiply, [places]) => :work(:multiply(parse_places(places)))
+    (:divide, []) => :work(:divide(0))
+    (:divide, [places]) => :work(:divide(parse_places(places)))
+    (:remainder, []) => :work(:remainder)
+    (:set, [number]) => :set(notation.parse_number(number)
       else fail Problem { message: "\"{number}\" isn't a whole number of at most 18 digits" })
-    ("print", []) => :print(0)
-    ("print", [places]) => :print(parse_places(places))
-    ("bell", []) => :bell
-    ("halt", []) => :halt
+    (:print, []) => :print(0)
+    (:print, [places]) => :print(parse_places(places))
+    (:bell, []) => :bell
+    (:halt, []) => :halt
     else => none
   }
 }
