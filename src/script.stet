@@ -22,47 +22,45 @@ data Branch {
   variables_target: Str,
 }
 
-// The line of each label that's spelt like an operation and has none beside it, until a branch's
-// target finds it. One that's left is taken for an operation with a stray colon.
-type Strays = Map<Text, Int>
+// A label that's spelt like an operation and has none beside it, such as "halt:".
+data Lookalike { label: Str, line_number: Int }
 
 type Draft {
   deck: Deck = Deck { operations: [], variables: [] },
   labels: Labels = Labels(),
-  strays: Strays = Map(),
+  lookalikes: List<Lookalike> = [],
   branches: List<Branch> = [],
   tally: Tally = Tally(),
 }
 
+// Fails with the first mistake of the earliest stage that finds one.
 pub fn parse(text: Str) -> Deck fails Mistake {
+  var draft = read_lines(text)
+  draft.measure_branches()
+  draft.refuse_stray_colon()
+  take draft.deck
+}
+
+fn read_lines(text: Str) -> Draft fails Mistake {
   var draft = Draft {}
   for at, line in text_file.lines(text) {
     draft.add_line(line, at + 1) catch problem { fail problem.on_line(at + 1) }
   }
 
-  first_doubt = draft.tally.finish()
-  for branch in draft.branches {
-    winding = winding_of(branch, draft.labels, edit draft.strays) catch problem {
-      fail Mistake { line_number: branch.line_number, message: problem.message }
-    }
+  draft
+}
 
+// Gives each branch its distances. It's refused for a bad target, or else if it may miss its label.
+fn Draft.measure_branches(edit self) fails Mistake {
+  first_doubt = @tally.finish()
+  for branch in @branches {
+    winding = winding_of(branch, @labels) catch problem { fail problem.on_line(branch.line_number) }
     if first_doubt is some(doubt) and doubt.line_number == branch.line_number {
       fail may_miss(doubt, winding)
     }
 
-    draft.deck.operations[branch.at.operations] = :wind(branch.condition, winding)
+    @deck.operations[branch.at.operations] = :wind(branch.condition, winding)
   }
-
-  if draft.strays.entry_list().min_by(stray => stray.value) is some(first) {
-    fail may_be_operation(first.key, first.value)
-  }
-
-  take draft.deck
-}
-
-fn may_be_operation(label: Str, line_number: Int) -> Mistake {
-  advice = "If it's meant as an operation, remove the stray colon"
-  Mistake { line_number, message: "\"{label}\" is a label that no branch goes to. {advice}" }
 }
 
 fn may_miss(doubt: Doubt, measured: Winding) -> Mistake {
@@ -73,6 +71,39 @@ fn may_miss(doubt: Doubt, measured: Winding) -> Mistake {
     message: "this branch may miss its label, since {doubt.reason()}. {advice}",
   }
 }
+
+// A lookalike that no branch goes to is taken for an operation with a stray colon.
+fn Draft.refuse_stray_colon(self) fails Mistake {
+  if @lookalikes.is_empty() { return }
+
+  reached = @reached_lookalikes()
+  stray = @lookalikes.first_where(lookalike => not reached.has(lookalike.label)) else return
+  advice = "If it's meant as an operation, remove the stray colon"
+  fail Mistake {
+    line_number: stray.line_number,
+    message: "\"{stray.label}\" is a label that no branch goes to. {advice}",
+  }
+}
+
+// The labels that branches go to, leaving out any that isn't spelt like an operation.
+fn Draft.reached_lookalikes(self) -> Set<Text> {
+  var targets = Set<Text>()
+  for branch in @branches {
+    for target in [branch.operations_target, branch.variables_target] {
+      if is_operation_name(target) { targets.add(target) }
+    }
+  }
+
+  var reached = Set<Text>()
+  for target in targets {
+    label = @labels.find(target) catch _ { panic("each branch has been measured to its labels") }
+    reached.add(label.name)
+  }
+
+  reached
+}
+
+fn is_operation_name(word: Str) -> Bool { notation.parse_operation_name(word) is not none }
 
 fn Draft.position(self) -> Position {
   Position { operations: @deck.operations.size, variables: @deck.variables.size }
@@ -87,8 +118,8 @@ fn Draft.add_line(edit self, line: Str, line_number: Int) fails Problem {
   if after_colon is not none {
     label = before_colon.trim()
     @add_label(label)
-    if operation.is_empty() and notation.parse_operation_name(label) is not none {
-      @strays[label] = line_number
+    if operation.is_empty() and is_operation_name(label) {
+      @lookalikes.push(Lookalike { label, line_number })
     }
   }
 
@@ -217,34 +248,27 @@ fn parse_role(word: Str) -> Role fails Problem {
 }
 
 // The engine winds from where the chains stand once it has drawn the branch and any test card.
-fn winding_of(branch: Branch, labels: Labels, edit strays: Strays) -> Winding fails Problem {
+fn winding_of(branch: Branch, labels: Labels) -> Winding fails Problem {
   test_cards = Int(branch.condition != :always)
   Winding {
     operations: distance(
       branch.operations_target,
       labels,
-      edit strays,
       to => to.operations - (branch.at.operations + 1),
     ),
     variables: distance(
       branch.variables_target,
       labels,
-      edit strays,
       to => to.variables - (branch.at.variables + test_cards),
     ),
   }
 }
 
-fn distance(target: Str, labels: Labels, edit strays: Strays, cards_to: fn(Position) -> Int) -> i32
-    fails Problem {
+fn distance(target: Str, labels: Labels, cards_to: fn(Position) -> Int) -> i32 fails Problem {
   count = target.parse_int() catch error {
     match error {
       :too_large => fail too_far(target)
-      :malformed => {
-        label = labels.find(target)
-        _ = strays.swap_remove(label.name)
-        cards_to(label.position)
-      }
+      :malformed => cards_to(labels.find(target).position)
     }
   }
 
