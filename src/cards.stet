@@ -43,6 +43,9 @@ pub data Variable { role: Role, column: Column, keeps: Bool = false }
 
 pub data Deck { operations: List<Operation>, variables: List<Variable> }
 
+// A place on each chain, as the count of the cards before it.
+pub data Position { operations: Size, variables: Size }
+
 // A chain's file has bytes that aren't a card. Cards are numbered from 1.
 pub data Damage { card_number: Int, flaw: Flaw }
 

@@ -1,9 +1,9 @@
 // The fast way through a run. It takes the engine as far as it safely can, and prints what the
 // engine would have on the way. Whatever ends the run is left for the engine to meet.
 import cores
-import ./cards { Deck }
+import ./cards { Deck, Position }
 import ./engine { Engine, TurnLimit }
-import ./plan { Plan, Position }
+import ./plan { Plan }
 import ./printer { Entry, Printer, flush }
 import ./rules { Line, Machine, delayed }
 import ./stretch { State, Stretch, lanes_are_right, lines_of }

@@ -1,9 +1,7 @@
 // A script's labels, and which of them a branch's target means. Labels that differ only in capitals
 // are different labels.
+import ./cards { Position }
 import ./text_file { Problem }
-
-// A place on each chain, as the count of the cards before it.
-pub data Position { operations: Size, variables: Size }
 
 pub data Label { name: Str, position: Position }
 

@@ -12,8 +12,8 @@ import ./listing
 import ./mill { Number }
 import ./notation
 import ./printer { flush }
-import ./report { Pace }
-import ./rota { Incomplete }
+import ./report
+import ./rota { Incomplete, Pace }
 import ./script
 import ./store { Store }
 import ./text_file { Mistake }

@@ -7,7 +7,7 @@
 // and has later steps read `zero_slot` in their place.
 //
 // A plan has no step for a halt or for a fault of the chains. It leaves those to the engine.
-import ./cards { Column, Condition, Deck, Operation, Variable, Winding, column_count }
+import ./cards { Column, Condition, Deck, Operation, Position, Variable, Winding, column_count }
 import ./carrying
 import ./engine { bell_turns, draw_turns, print_turns }
 import ./loops { Loop }
@@ -45,8 +45,6 @@ pub type Step =
   | enter_loop   // Starts a block that's one of the plan's loops, and skips the next step.
   | repeat(u32)  // Where that loop jumps back to.
   | leave        // The engine takes over, from the start of this step's block.
-
-pub data Position { operations: Size, variables: Size }
 
 // A run of steps that's only entered at its start. The `emptied` columns are then at zero, whatever
 // their slots hold.

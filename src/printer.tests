@@ -27,7 +27,7 @@ fn expect_plain_lines(edit printer: Printer, start: Int, entries: [Entry]) {
 fn any_size(edit rng: random.Rng) -> Int { rng.below(10.pow(1 + rng.below(18))) }
 
 // Times a pace without a rota, or by one that's worked for a minute a week, or all the time.
-fn each_timing(pace: report.Pace) -> Timing {
+fn each_timing(pace: rota.Pace) -> Timing {
   shift = each("", "mon 23:59-00:00", "mon-sun 00:00-00:00")
   if shift == "" { return :nonstop(pace) }
   :by_rota(Frozen.of(Diary(rota.parse("start 0001-01-01 00:00\nshift {shift}", pace))))

@@ -5,9 +5,7 @@ import ./diary { Worked }
 import ./engine { Chain, Engine, Fault }
 import ./mill { Number, Places }
 import ./notation
-
-// How fast the crank is turned, in turns a minute.
-pub type Pace = Int where it >= 1, "must be at least 1"
+import ./rota { Pace }
 
 // The minutes of a long run fit an Int, but its seconds may not.
 data Elapsed { days: Int, hours: Int, minutes: Int, seconds: Int }

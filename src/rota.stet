@@ -8,7 +8,6 @@
 //
 // Words may have any capitals, and a message quotes them as they were typed.
 import ./calendar { Day, MinuteOfDay, WrittenDay, minutes_in_day }
-import ./report { Pace }
 import ./text_file { Mistake, Problem }
 
 pub data Rota {
@@ -32,6 +31,9 @@ fn are_apart(today: [Shift], tomorrow: [Shift]) -> Bool {
 pub data DateTime { day: WrittenDay, minute: MinuteOfDay }
 pub data Shift { begins: MinuteOfDay, minutes: ShiftLength, pace: Pace }
 pub type ShiftLength = Int where 1 <= it <= minutes_in_day
+
+// How fast the crank is turned, in turns a minute.
+pub type Pace = Int where it >= 1, "must be at least 1"
 
 // This counts from the same midnight as `begins`.
 pub fn Shift.ends(self) -> Int { @begins + @minutes }

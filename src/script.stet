@@ -6,8 +6,8 @@
 // What's left of the bar goes on the operation chain, and what's right of it on the variable chain.
 // A branch that may miss its label is refused, but whether the chains are in step is for the engine
 // to find. Words may have any capitals, and a message quotes them as they were typed.
-import ./cards { Condition, Deck, Operation, Role, Variable, Winding }
-import ./labels { Labels, Position }
+import ./cards { Condition, Deck, Operation, Position, Role, Variable, Winding }
+import ./labels { Labels }
 import ./mill { Places }
 import ./notation { OperationName }
 import ./own_cards { Doubt, Tally }

@@ -1,8 +1,8 @@
 // Tests `lanes_are_right`, which the proof of the express takes as given. Unlike a whole run, this
 // enters each loop with any numbers at all in the slots, including those of emptied columns.
 import random
+import ./cards { Position }
 import ./likely
-import ./plan { Position }
 
 // Returns the turns that the lanes made.
 fn compare_leap(edit rng: random.Rng, deck: Deck, plan: Plan, at: Size, found: Loop) -> Int {

@@ -2,7 +2,8 @@
 import ./diary { Diary }
 import ./engine { TurnLimit }
 import ./mill
-import ./report { Pace }
+import ./report
+import ./rota { Pace }
 
 pub type Timing = nonstop(Pace) | by_rota(Frozen<Diary>)
 
