@@ -11,7 +11,7 @@ pub type Diary { timetable: Timetable, first: i128 }
   claim @first >= 0 and counts_turns_before(@timetable.rota, @timetable.rota.start, @first)
 
 // How long the crank turned, and in how many shifts.
-pub data Worked { minutes: Int, seconds: Int, shifts: Int }
+pub data TimeWorked { minutes: Int, seconds: Int, shifts: Int }
 
 pub fn Diary.new(take rota: Rota) -> Diary {
   claim result.rota() == old rota
@@ -65,11 +65,11 @@ pub fn Diary.last_ends(self, turns: Int) -> Instant {
 }
 
 // Shifts and `start` are on whole minutes, so only the run's last minute can be part used.
-pub fn Diary.worked(self, turns: Int) -> Worked {
-  if turns == 0 { return Worked { minutes: 0, seconds: 0, shifts: 0 } }
+pub fn Diary.worked(self, turns: Int) -> TimeWorked {
+  if turns == 0 { return TimeWorked { minutes: 0, seconds: 0, shifts: 0 } }
   (first, last) = (@place_after(0), @place_after(turns - 1))
   (from, to) = (@seconds_in(first, first.turns), @seconds_in(last, last.turns + 1))
-  Worked {
+  TimeWorked {
     minutes: @sum_between(first, last, shift => shift.minutes) + to / 60 - from / 60,
     seconds: to % 60,
     shifts: @sum_between(first, last, _ => 1) + 1,

@@ -81,7 +81,7 @@ fn compare(seed: u64) {
   drawn = any_rota(edit rng)
   diary = Diary(rota.parse(drawn.written(), 1))
   expect diary.last_ends(0) == instant_at(drawn.start * 60)
-  expect diary.worked(0) == Worked { minutes: 0, seconds: 0, shifts: 0 }
+  expect diary.worked(0) == TimeWorked { minutes: 0, seconds: 0, shifts: 0 }
 
   var turns = 0, limit = 0, minutes = 0, shifts = Set<Int>()
   for minute in drawn.start..drawn.start + 25 * 1440 {
@@ -93,7 +93,7 @@ fn compare(seed: u64) {
       expect diary.next_begins(turns + made) == instant_at(minute * 60 + begins)
       expect diary.last_ends(turns + made + 1) == instant_at(minute * 60 + ends)
       expect diary.worked(turns + made + 1)
-        == Worked { minutes: minutes + ends / 60, seconds: ends % 60, shifts: shifts.size }
+        == TimeWorked { minutes: minutes + ends / 60, seconds: ends % 60, shifts: shifts.size }
     }
 
     turns += room
@@ -113,7 +113,7 @@ test "at a turn a week, it can date more turns than the counter holds" {
   turns = 20_871 * 48_000_000_000_000 + 1
   expect turns > mill.max_number + (1 << 33)
   expect "{diary.last_ends(turns)}" == "Sat 19200000000010000-01-01 00:00:00"
-  expect diary.worked(turns) == Worked { minutes: turns, seconds: 0, shifts: turns }
+  expect diary.worked(turns) == TimeWorked { minutes: turns, seconds: 0, shifts: turns }
   expect diary.turn_limit() == mill.max_number
 }
 

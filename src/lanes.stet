@@ -57,7 +57,8 @@ data Digits {
   carries: Floats = [0.0; width],  // The `carries_up_to` each number.
 }
 
-// This is kept apart from the Lanes, so that counting can be proved not to change any number.
+// The digits of each row, for counting a batch's turns. It's kept apart from the Lanes, so that
+// counting can be proved not to change any number.
 pub type Tally { rows: List<Digits> }
 
 pub fn Tally.new(all: [Loop]) -> Tally { Tally { rows: List.filled(most_rows(all), Digits {}) } }

@@ -18,18 +18,18 @@ pub type Doubt { pub readonly line_number: Int, pub readonly lag: Int, misfit: G
 
 // `misfit` is the first group with cards out of place since the last plain wind or halt, and `lag`
 // adds up the cards that such groups leave unused.
-pub type Tally {
+pub type CardCounts {
   group: Group = Group {},
   misfit: Group? = none,
   lag: Int = 0,
   doubt: Doubt? = none,
 }
 
-pub fn Tally.new() -> Tally { Tally {} }
+pub fn CardCounts.new() -> CardCounts { CardCounts {} }
 
 // The operation uses `used` variable cards. `takes_label` says that it's a branch with a label for
 // the variable chain.
-pub fn Tally.add_operation(
+pub fn CardCounts.add_operation(
   edit self,
   operation: Operation,
   used: Size,
@@ -40,17 +40,17 @@ pub fn Tally.add_operation(
   @group = Group { operation, line_number, takes_label, used }
 }
 
-pub fn Tally.add_cards(edit self, count: Size, line_number: Int) {
+pub fn CardCounts.add_cards(edit self, count: Size, line_number: Int) {
   @group.written += count
   @group.last_card_line = line_number
 }
 
-pub fn Tally.finish(edit self) -> Doubt? {
+pub fn CardCounts.finish(edit self) -> Doubt? {
   @end_group()
   @doubt
 }
 
-fn Tally.end_group(edit self) {
+fn CardCounts.end_group(edit self) {
   // Spare cards under a branch are taken as used, since a loop may go on through them.
   spare = @group.written - @group.used
   fits = spare == 0 or (spare > 0 and @group.operation is some(:wind(_, _)))

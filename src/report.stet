@@ -1,7 +1,7 @@
 // The words for what the engine did: its answers, the time that it took and why it stopped.
 import ./calendar { Instant }
 import ./cards { Deck }
-import ./diary { Worked }
+import ./diary { TimeWorked }
 import ./engine { Chain, Engine, Fault }
 import ./mill { Number, Places }
 import ./notation
@@ -32,7 +32,7 @@ pub fn cranking(turns: Int, pace: Pace) -> Text {
 }
 
 // As in "150 turns: 5 minutes of cranking in 1 shift, ending Thu 1851-05-01 08:05:00".
-pub fn cranking_in_shifts(turns: Int, worked: Worked, ending: Instant) -> Text {
+pub fn cranking_in_shifts(turns: Int, worked: TimeWorked, ending: Instant) -> Text {
   length = length_text(Elapsed(worked.minutes, worked.seconds))
   shifts = counted(worked.shifts, "shift")
   "{counted(turns, "turn")}: {length} of cranking in {shifts}, ending {ending}"

@@ -10,7 +10,7 @@ import ./cards { Condition, Deck, Operation, Position, Role, Variable, Winding }
 import ./labels { Labels }
 import ./mill { Places }
 import ./notation { OperationName }
-import ./own_cards { Doubt, Tally }
+import ./own_cards { Doubt, CardCounts }
 import ./text_file { Mistake, Problem }
 
 // A branch is finished last, since its labels may come later. Each target is a label or a distance.
@@ -30,7 +30,7 @@ type Draft {
   labels: Labels = Labels(),
   lookalikes: List<Lookalike> = [],
   branches: List<Branch> = [],
-  tally: Tally = Tally(),
+  card_counts: CardCounts = CardCounts(),
 }
 
 // Fails with the first mistake of the earliest stage that finds one.
@@ -52,7 +52,7 @@ fn read_lines(text: Str) -> Draft fails Mistake {
 
 // Gives each branch its distances. It's refused for a bad target, or else if it may miss its label.
 fn Draft.measure_branches(edit self) fails Mistake {
-  first_doubt = @tally.finish()
+  first_doubt = @card_counts.finish()
   for branch in @branches {
     winding = winding_of(branch, @labels) catch problem { fail problem.on_line(branch.line_number) }
     if first_doubt is some(doubt) and doubt.line_number == branch.line_number {
@@ -126,7 +126,7 @@ fn Draft.add_line(edit self, line: Str, line_number: Int) fails Problem {
   roles = if operation.is_empty() { [] } else { @add_operation(operation, line_number) }
   if right is some(variables) and not variables.is_blank() {
     written = parse_variables(variables, roles)
-    @tally.add_cards(written.size, line_number)
+    @card_counts.add_cards(written.size, line_number)
     @deck.variables.append(written)
   }
 }
@@ -175,7 +175,7 @@ fn Draft.add_operation(edit self, text: Str, line_number: Int) -> List<Role> fai
   }
 
   roles = cards.roles_for(operation)
-  @tally.add_operation(operation, roles.size, takes_label, line_number)
+  @card_counts.add_operation(operation, roles.size, takes_label, line_number)
   @deck.operations.push(operation)
   roles
 }
