@@ -1,16 +1,22 @@
 // Follows a plan for a stretch of many cards. A stretch is all or nothing: if the mill jams in it,
 // it's thrown away, and the engine goes over those cards again to say what happened.
+//
+// The terms that the claims here use are in stretch_terms.stet, and what they take on trust is in
+// trusted_lanes.stet.
+part stretch_terms, trusted_lanes
+
 import ./cards { Column, Deck, column_count }
-import ./carrying { size_of, ten_to_the }
+import ./carrying
 import ./engine { Engine }
 import ./lanes { Lanes, Tally }
 import ./loops { Loop }
 import ./meaning { Live, Note, is_faithful_on }
 import ./meter { Meter }
-import ./mill { Arithmetic, Number, Places, exact_turns, max_number }
+import ./mill { Arithmetic, Number, exact_turns }
 import ./plan { Jump, Plan, Slot, Slots, fixed_turns, slot_count, zero_slot }
 import ./printer { Entry }
 import ./rules { Line, Machine, fitting_answer }
+import ./scaling { product, scale }
 import ./store { Store }
 
 // Where a run stands between stretches. `at` is a step that a jump leads to.
@@ -117,21 +123,6 @@ pub simd fn State.scout(edit self, plan: Plan, cards: Int) -> Bool {
 
   @at = walk.at
   walk.headway == :arrived
-}
-
-// This and `scouted_step` give claims a name for what the scout does.
-fn State.scouted(take self, plan: Plan, cards: Int) -> State? {
-  if @scout(plan, cards) { self } else { none }
-}
-
-fn State.scouted_step(
-  take self,
-  plan: Plan,
-  take walk: Walk,
-  take side_by_side: Lanes,
-) -> (State, Walk, Lanes) {
-  @scout_step(plan, edit walk, edit side_by_side)
-  (self, walk, side_by_side)
 }
 
 // How far a stretch has got. A loop goes into lanes after `wait` more passes.
@@ -382,118 +373,4 @@ inline fn State.write(
 ) {
   if counts { meter.clear(@slots[was]) }
   @slots[column] = number
-}
-
-// Returns the product, and the digits that were dropped from it.
-inline fn product(first: Number, second: Number, places: Places) -> (Number, Number)? {
-  claim is_scaled(result, first * second, ten_to_the(places))
-
-  if places == 0 { return (try Number.of(try first.checked_mul(second)), 0) }
-  scale(first, second, mill.powers_of_ten[places])
-}
-
-// Returns `number * up / down` and the size of what's left over, or none if there's no such Number.
-inline fn scale(number: Int, up: Int, down: Int) -> (Number, Number)? {
-  claim is_scaled(result, number * up, down)
-
-  if number >= 0 and up >= 0 and down >= 0 { return scale_sizes(u64(number), u64(up), u64(down)) }
-  (size, left_over) = try scale_sizes(u64(number.abs()), u64(up.abs()), u64(down.abs()))
-  (if (number ^ up ^ down) < 0 { -size } else { size }, left_over)
-}
-
-inline fn scale_sizes(number: u64, up: u64, down: u64) -> (Number, Number)? {
-  claim is_scaled(result, Int(number) * Int(up), down)
-
-  (high, low) = (number.mul_high(up), number *% up)
-  prove high * (1 << 64) + low == number * up
-  if high >= down { return none }
-  (quotient, left_over) = high.div_wide(low, down)
-  (try Number.of(quotient), Number(left_over))
-}
-
-spec fn is_scaled(scaled: (Number, Number)?, whole: Int, down: Int) -> Bool {
-  if down == 0 or size_of(whole / down) > max_number { return scaled is none }
-  scaled is some((answer, rest)) and answer == whole / down and rest == size_of(whole % down)
-}
-
-pub spec fn State.is_between_stretches(self, plan: Plan) -> Bool { plan.can_start(@at) }
-
-// The engine that the state stands for, before any turns.
-pub spec fn State.machine(self, plan: Plan) -> Machine { machine_at(plan, @at, @slots, 0, []) }
-
-// Its answers, their times, its turns and where it ends are all just as the rules say.
-pub spec fn Stretch.is_right(self, plan: Plan) -> Bool {
-  if @start.is_between_stretches(plan) {
-    @end.is_between_stretches(plan)
-      and if lanes_are_right(plan) { @start.machine(plan).leads_to(plan.deck, @machine(plan)) }
-  }
-}
-
-pub spec fn Stretch.machine(self, plan: Plan) -> Machine {
-  Machine { ..@end.machine(plan), turns: @turns, lines: lines_of(@entries) }
-}
-
-pub spec fn lines_of(entries: [Entry]) -> List<Line> {
-  entries.map(entry => Line { turns: entry.turns, number: entry.number, places: entry.places })
-}
-
-spec fn machine_at(
-  plan: Plan,
-  step: Size,
-  slots: [Number; slot_count],
-  turns: Int,
-  entries: [Entry],
-) -> Machine {
-  require slots[zero_slot] == 0
-
-  cursor = plan.notes.get(step)?.before else plan.notes[0].before
-  live_of(slots, turns, entries).machine(cursor)
-}
-
-spec fn live_of(slots: [Number; slot_count], turns: Int, entries: [Entry]) -> Live {
-  require slots[zero_slot] == 0
-
-  Live { slots, turns, lines: lines_of(entries) }
-}
-
-// A walk only ends at a step that a stretch can start from.
-spec fn Walk.is_on(self, plan: Plan) -> Bool {
-  if @headway == :arrived or plan.steps.get(@at) == :leave { plan.can_start(@at) }
-}
-
-// The proof of the express stops here. This says that the passes which the lanes make, and the
-// turns that they charge, are those of the rules. It's true of a plan with no loop for lanes, and
-// is only tested of the others.
-pub spec fn lanes_are_right(plan: Plan) -> Bool {
-  opaque
-
-  claim if plan.loops.is_empty() { result }
-
-  every at, step in plan.steps {
-    if step is :repeat(index) and plan.loops.get(index) is some(found) {
-      every call: LanesCall {
-        if call.made(found) returns some(end) {
-          is_right_leap(plan.deck, plan.notes[at], (call.state, call.meter), end)
-        }
-      }
-    }
-  }
-}
-
-data LanesCall { side_by_side: Lanes, state: State, wanted: Int, meter: Meter, tally: Tally }
-
-// To a proof, this is none if the call would panic.
-fn LanesCall.made(take self, found: Loop) -> (State, Meter)? {
-  _ = @side_by_side.run(found, edit @state.slots, @wanted, edit @meter, edit @tally)
-  (@state, @meter)
-}
-
-spec fn is_right_leap(deck: Deck, note: Note, from: (State, Meter), to: (State, Meter)) -> Bool {
-  if from.1.fits(from.0.slots) {
-    to.1.fits(to.0.slots) and every lines: List<Line> {
-      before = Live { slots: from.0.slots, turns: from.1.turns(), lines }
-      after = Live { slots: to.0.slots, turns: to.1.turns(), lines }
-      before.machine(note.before).leads_to(deck, after.machine(note.after))
-    }
-  }
 }
