@@ -2,8 +2,9 @@
 import random
 import system { FakeStdout }
 import ./cards { Column }
+import ./draws { any_number }
 import ./engine { Event, Fault }
-import ./likely { Job, any_number, arithmetic, branches }
+import ./likely { Job, arithmetic, branches }
 import ./loops
 import ./mill { Number, max_number }
 import ./script

@@ -1,5 +1,5 @@
 import random
-import ./likely { any_number }
+import ./draws { any_number }
 
 fn plain_carries(size: Int) -> Int {
   if size == 0 { 0 } else { size / 10 + plain_carries(size / 10) }

@@ -1,6 +1,7 @@
 // Generates decks that get somewhere, for the tests that compare two ways of running one.
 import random
 import ./cards { Column, Condition, Deck, Operation, Variable, Winding, column_count }
+import ./draws { any_number }
 import ./mill { Number }
 import ./script
 
@@ -29,11 +30,6 @@ fn any_column(edit rng: random.Rng, others: [Column]) -> Column {
 
   if rng.below(2) == 0 { return edge_columns[rng.below(edge_columns.size)] }
   Column(rng.below(column_count))
-}
-
-pub fn any_number(edit rng: random.Rng, digits: Int) -> Number {
-  size = rng.below(10.pow(rng.below(digits + 1)))
-  if rng.below(3) == 0 { -size } else { size }
 }
 
 // A deck of random cards would stop at once. This one is in step, and most of its branches land in
@@ -180,11 +176,4 @@ fn pick(edit rng: random.Rng, choices: [Text]) -> Text { choices[rng.below(choic
 fn any_read(edit rng: random.Rng, readable: [Int]) -> Text {
   column = readable[rng.below(readable.size)]
   if column < 5 or rng.below(3) > 0 { "V{column} keep" } else { "V{column}" }
-}
-
-// The same text, with each letter made a capital or a small one at random.
-pub fn any_capitals(edit rng: random.Rng, text: Str) -> Text {
-  text.bytes
-    .map(c => if rng.below(2) == 0 { c.upper_ascii() } else { c.lower_ascii() })
-    .utf8_lossy()
 }

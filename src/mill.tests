@@ -1,4 +1,5 @@
 import random
+import ./draws { any_number }
 import ./wheel_model
 
 test "sums, worked by hand" {
@@ -43,15 +44,10 @@ fn expect_same_as_wheels(a: Number, b: Number, places: Places) {
   expect answer_and_turns(:remainder, a, b) == wheel_model.remainder(a, b)
 }
 
-fn number_of_any_length(edit rng: random.Rng) -> Number {
-  size = rng.below(10.pow(1 + rng.below(18)))
-  if rng.below(2) == 0 { size } else { -size }
-}
-
 test "the mill agrees with real wheels" (seed: u64, places: Places) {
   var rng = random.new(seed)
-  a = number_of_any_length(edit rng)
-  b = number_of_any_length(edit rng)
+  a = any_number(edit rng, 18)
+  b = any_number(edit rng, 18)
   expect_same_as_wheels(a, b, 0)
   expect_same_as_wheels(a, b, places)
 }

@@ -1,6 +1,7 @@
 // Compares the engine with a slow model of README.md, which moves each chain a card at a time.
 import random
 import ./cards { Condition, Deck, Operation, Role, Variable, Winding }
+import ./draws
 import ./engine { Engine }
 import ./likely { Job }
 import ./mill { Number }
@@ -180,7 +181,7 @@ fn by_engine(deck: Deck, start: [Number], limit: Int, stride: Int, turns: Int = 
 
 fn compare(seed: u64) -> Outcome {
   var rng = random.new(seed)
-  columns = List.filled_by(4, _ => Number(rng.below(10.pow(rng.below(12))) - 3))
+  columns = List.filled_by(4, _ => Number(draws.any_size(edit rng, 11) - 3))
   Job { deck, columns: start } = Job { deck: likely.deck(edit rng), columns }.scattered(edit rng)
   expected = by_model(deck, start, 500)
   expect by_engine(deck, start, 500, stride: 500) == expected

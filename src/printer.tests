@@ -1,5 +1,6 @@
 import random
 import ./diary { Diary }
+import ./draws { any_size }
 import ./report
 import ./rota
 
@@ -24,8 +25,6 @@ fn expect_plain_lines(edit printer: Printer, start: Int, entries: [Entry]) {
   expect printer.lines(start, entries).utf8() == expected
 }
 
-fn any_size(edit rng: random.Rng) -> Int { rng.below(10.pow(1 + rng.below(18))) }
-
 // Times a pace without a rota, or by one that's worked for a minute a week, or all the time.
 fn each_timing(pace: rota.Pace) -> Timing {
   shift = each("", "mon 23:59-00:00", "mon-sun 00:00-00:00")
@@ -35,16 +34,16 @@ fn each_timing(pace: rota.Pace) -> Timing {
 
 test "lines are what the plain functions give, batch after batch" (seed: u64) {
   var rng = random.new(seed)
-  var printer = Printer(each_timing(1 + any_size(edit rng)))
+  var printer = Printer(each_timing(1 + any_size(edit rng, 18)))
   for _ in 0..4 {
     entries = List.filled_by(rng.below(20), _ => Entry {
-      turns: any_size(edit rng),
-      number: any_size(edit rng) * (rng.below(3) - 1),
+      turns: any_size(edit rng, 18),
+      number: any_size(edit rng, 18) * (rng.below(3) - 1),
       places: Places.of(rng.below(22)),
     })
 
     // Dates reach to 1.3 * 10^18 turns at the slowest, and a run ends within a card of 10^18.
-    start = any_size(edit rng) / if printer.timing is :by_rota(_) { 4 } else { 1 }
+    start = any_size(edit rng, 18) / if printer.timing is :by_rota(_) { 4 } else { 1 }
     expect_plain_lines(edit printer, start, entries)
   }
 }

@@ -1,5 +1,5 @@
 import random
-import ./likely
+import ./draws
 
 const start_line = "start 1851-05-01 08:00\n"
 
@@ -66,7 +66,7 @@ test "capitals change nothing in a rota" (first: Weekday, last: Weekday, seed: u
     closed 1851-06-09
     until 1851-10-11 17:00
     """
-  expect parse(likely.any_capitals(edit rng, text), 30) == parse(text, 30)
+  expect parse(draws.any_capitals(edit rng, text), 30) == parse(text, 30)
 }
 
 test "a message quotes a word as it was typed" {

@@ -1,5 +1,5 @@
 import random
-import ./likely
+import ./draws
 import ./listing
 
 test "roles come from the operation, or are written out" {
@@ -92,7 +92,7 @@ test "only the letters A to Z have capitals" {
 test "capitals change no card" (deck: Deck, seed: u64) {
   var rng = random.new(seed), text = ""
   listing.each_line(deck, line => text.add("{line}\n"))
-  expect parse(likely.any_capitals(edit rng, text)) == deck
+  expect parse(draws.any_capitals(edit rng, text)) == deck
 }
 
 test "a target finds a label that has other capitals, for both chains or for one" {
@@ -165,7 +165,7 @@ test "any other mistake is reported before a stray colon" {
 
 test "no operation's card is lost to a colon after its name" (operation: Operation, seed: u64) {
   var rng = random.new(seed)
-  name = likely.any_capitals(edit rng, notation.operation_text(operation).cut(' ').0)
+  name = draws.any_capitals(edit rng, notation.operation_text(operation).cut(' ').0)
   expect mistake_in("bell\n{name}:") == stray_colon(2, name)
 }
 

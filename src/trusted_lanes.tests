@@ -2,6 +2,7 @@
 // enters each loop with any numbers at all in the slots, including those of emptied columns.
 import random
 import ./cards { Position }
+import ./draws
 import ./likely
 
 // Returns the turns that the lanes made.
@@ -9,7 +10,7 @@ fn compare_leap(edit rng: random.Rng, deck: Deck, plan: Plan, at: Size, found: L
   var state = State { slots: [0; slot_count], at }
   digits = 1 + rng.below(8)
   for card in deck.variables {
-    state.slots[card.column] = likely.any_number(edit rng, digits)
+    state.slots[card.column] = draws.any_number(edit rng, digits)
   }
 
   call = LanesCall {

@@ -1,7 +1,7 @@
 // Whatever a message quotes from a script or a rota is found in that file.
 import random
 import server/scenarios { run_command, write_file }
-import ../likely
+import ../draws
 import ../main { refusal, rota_refusal, squares_by_rota, with_tool }
 
 test "a message quotes a rota's line or an operation with its spaces and tabs" with scenarios {
@@ -37,7 +37,7 @@ fn mistyped(lines: [Str], edit rng: random.Rng) -> Text {
     text.add("\n")
   }
 
-  likely.any_capitals(edit rng, text)
+  draws.any_capitals(edit rng, text)
 }
 
 fn quotes_in(message: Str) -> List<Str> {

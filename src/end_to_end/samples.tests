@@ -1,5 +1,6 @@
 // The decks that several files of tests use.
 import random
+import ../draws
 import ../likely { Job }
 
 pub const squares: [u8] = embed "../../decks/squares.txt"
@@ -27,7 +28,7 @@ pub const doubling_operations: List<u8> = concat([
 pub const doubling_variables: List<u8> = ['n', 0, 1, 'A', 0, 1, 'b', 0, 1, 'r', 0, 2, 'p', 0, 2]
 
 pub fn any_job(edit rng: random.Rng) -> Job {
-  columns = List.filled_by(4, _ => likely.any_number(edit rng, 12))
+  columns = List.filled_by(4, _ => draws.any_number(edit rng, 12))
   Job { deck: likely.deck(edit rng), columns }.scattered(edit rng)
 }
 
