@@ -37,3 +37,8 @@ test "each date follows the last for over 400 years, however late they are" {
   first = each(7, 3_600_000, 7_000_000_000_000_000_000)
   for day in first..first + 150_000 { expect date_of(day + 1) == day_after(date_of(day)) }
 }
+
+// Writes a time as a rota does, for the tests that make one. Whole days are dropped.
+pub fn time_text(minute: Int) -> Text {
+  "{(minute / 60 % 24).zero_pad(2)}:{(minute % 60).zero_pad(2)}"
+}

@@ -1,16 +1,12 @@
 // Compares the diary with a slow model of README.md, which lives through a rota a minute at a time.
 import random
-import ./calendar { weekday_names }
+import ./calendar { time_text, weekday_names }
 
 // A shift line. Its days count from Monday, and its times from midnight.
 data Line { first_day: Int, days: Int, begins: Int, ends: Int, pace: Int }
 
 // A rota as it's written. Its times count minutes from the calendar's day 0.
 pub data Drawn { start: Int, until: Int, lines: List<Line>, closed: List<Int> }
-
-fn time_text(minute: Int) -> Text {
-  "{(minute / 60 % 24).zero_pad(2)}:{(minute % 60).zero_pad(2)}"
-}
 
 fn date_text(day: Int) -> Text { "{Instant { day, second: 0 }}"[4..14] }
 

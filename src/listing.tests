@@ -1,6 +1,6 @@
 import ./script
 
-fn listed(deck: Deck) -> Text {
+pub fn listed(deck: Deck) -> Text {
   var text = ""
   each_line(deck, line => text.add("{line}\n"))
   text

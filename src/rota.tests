@@ -1,4 +1,5 @@
 import random
+import ./calendar { time_text }
 import ./draws
 
 const start_line = "start 1851-05-01 08:00\n"
@@ -124,10 +125,8 @@ type Weekday = Int where 0 <= it < 7
 data Slot { weekday: Weekday, begins: MinuteOfDay, minutes: ShiftLength }
 
 fn Slot.written(self) -> Text {
-  times = [@begins, (@begins + @minutes) % 1440].map(
-    minute => "{(minute / 60).zero_pad(2)}:{(minute % 60).zero_pad(2)}"
-  )
-  "{calendar.weekday_names[@weekday].lower_ascii()} {times.join("-")}"
+  day = calendar.weekday_names[@weekday].lower_ascii()
+  "{day} {time_text(@begins)}-{time_text(@begins + @minutes)}"
 }
 
 test "two shifts are refused just if they share a minute in some week" (a: Slot, b: Slot) {

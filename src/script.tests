@@ -1,6 +1,6 @@
 import random
 import ./draws
-import ./listing
+import ./listing { listed }
 
 test "roles come from the operation, or are written out" {
   expected = Deck {
@@ -90,9 +90,8 @@ test "only the letters A to Z have capitals" {
 }
 
 test "capitals change no card" (deck: Deck, seed: u64) {
-  var rng = random.new(seed), text = ""
-  listing.each_line(deck, line => text.add("{line}\n"))
-  expect parse(draws.any_capitals(edit rng, text)) == deck
+  var rng = random.new(seed)
+  expect parse(draws.any_capitals(edit rng, listed(deck))) == deck
 }
 
 test "a target finds a label that has other capitals, for both chains or for one" {
@@ -113,16 +112,22 @@ test "a target that could mean several labels is refused, in the order of the br
   expect mistake_in("Top: wind Lost\nTOP: wind top") == `1: there's no label "Lost"`
 }
 
-const spellings: [Str; 6] = ["go", "Go", "gO", "GO", "x_1", "X_1"]
-type Spelling = Int where 0 <= it < 6
+table Spelling  | text: Str {
+  small         | "go"
+  first_capital | "Go"
+  last_capital  | "gO"
+  capitals      | "GO"
+  other_small   | "x_1"
+  other_capital | "X_1"
+}
 
 test "a target means the label that a search of the lines finds" (
   drawn: List<Spelling>,
   wanted: Spelling,
 ) {
-  target = spellings[wanted]
+  target = wanted.text
   var text = "wind {target}", names = List<Str>()
-  for name in drawn.map(at => spellings[at]) {
+  for name in drawn.map(spelling => spelling.text) {
     longer = "{text}\n{name}: bell"
     if names.has(name) {
       expect mistake_in(longer) == "{names.size + 2}: there's already a label \"{name}\""
@@ -169,26 +174,32 @@ test "no operation's card is lost to a colon after its name" (operation: Operati
   expect mistake_in("bell\n{name}:") == stray_colon(2, name)
 }
 
-// The first four are spelt like operations.
-const label_words: [Str; 6] = ["halt", "Halt", "HALT", "Bell", "bells", "go"]
+table LabelWord | text: Str | is_operation_name: Bool {
+  halt_small    | "halt"    | true
+  halt_mixed    | "Halt"    | true
+  halt_capitals | "HALT"    | true
+  bell          | "Bell"    | true
+  bells         | "bells"   | false
+  go            | "go"      | false
+}
 
-data Labeled { word: Spelling, has_operation: Bool }
+data Labeled { word: LabelWord, has_operation: Bool }
 
 test "a stray colon is the first that a search of the lines finds" (
   drawn: List<Labeled>,
-  wanted: List<(Spelling, Bool)>,
+  wanted: List<(LabelWord, Bool)>,
 ) {
   var lines = List<Labeled>(), text = ""
   for line in drawn {
     if lines.any(above => above.word == line.word) { continue }
     lines.push(line)
-    text.add("{label_words[line.word]}: {if line.has_operation { "bell" } else { "" }}\n")
+    text.add("{line.word.text}: {if line.has_operation { "bell" } else { "" }}\n")
   }
 
-  names = lines.map(line => label_words[line.word])
+  names = lines.map(line => line.word.text)
   var found = List<Str>()
   for (word, is_for_operations) in wanted {
-    target = label_words[word]
+    target = word.text
     alike = names.filter(name => name.upper_ascii() == target.upper_ascii())
     [meant] = alike.filter(name => name == target or not names.has(target)) else continue
     found.push(meant)
@@ -196,7 +207,7 @@ test "a stray colon is the first that a search of the lines finds" (
   }
 
   stray = lines.find_where(
-    line => line.word < 4 and not line.has_operation and not found.has(label_words[line.word])
+    line => line.word.is_operation_name and not line.has_operation and not found.has(line.word.text)
   )
   expect mistake_in(text) == (stray.map(at => stray_colon(at + 1, names[at])) else "none")
 }

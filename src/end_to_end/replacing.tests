@@ -4,7 +4,7 @@ import io
 import server/scenarios { CommandResult, read_file, read_file_bytes, run_command, write_file }
 import ../cards { Deck, Operation, Variable }
 import ../engine { Chain }
-import ../listing
+import ../listing { listed }
 import ../main { late_refusal, piece_size, punch_script, refusal, run_script, with_tool }
 import ./samples { seven_script }
 
@@ -195,14 +195,13 @@ test "punch replaces only its chain's cards or a stopped punch's line, and never
   operation: Operation?,
   variable: Variable?,
 ) with scenarios {
-  var deck = Deck { operations: [], variables: [] }, text = "{cardless_script}"
+  var deck = Deck { operations: [], variables: [] }
   if operation is some(card) { deck.operations.push(card) }
   if variable is some(card) { deck.variables.push(card) }
-  listing.each_line(deck, line => text.add("{line}\n"))
   with_tool(() => {
     (operations, variables) = (old_operations.put_at("ops"), old_variables.put_at("vars"))
     held = (read_file_bytes(operations) else []) + (read_file_bytes(variables) else [])
-    write_file("script", text)
+    write_file("script", cardless_script + listed(deck))
     command = "punch script ops vars"
     if must_be_spared(operations, :operations) {
       expect refusal(command).starts_with("brass-mill: ops: this file isn't ")
