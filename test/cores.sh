@@ -2,21 +2,11 @@
 # Runs the built program, $PROGRAM, on real threads. The checksums are of what the engine printed
 # before it had an express.
 set -eu
+. "$(dirname "$0")/helpers.sh"
 
-expect_run() {
-  expected=$1
-  shift
-  for cores in 1 2 4; do
-    code=0
-    STET_CORES=$cores timeout 30 "$PROGRAM" run ops vars "$@" > out 2> err || code=$?
-    got="$code $(cksum < out)"
-    [ "$got" = "$expected" ] || { echo "$* on $cores cores: expected $expected, got $got"; exit 1; }
-  done
-}
-
-"$PROGRAM" punch "$(dirname "$0")/../decks/roots.txt" ops vars
-expect_run '0 2333077645 8954335' --set V0=300000
-expect_run '3 1315173277 4244093' --set V0=300000 --max-turns 200000000 --columns
+"$PROGRAM" punch "$decks/roots.txt" ops vars
+expect_run 0 '2333077645 8954335' --set V0=300000
+expect_run 3 '1315173277 4244093' --set V0=300000 --max-turns 200000000 --columns
 
 # This one jams after some 140,000 answers.
 cat > squares.txt <<'DECK'
@@ -26,5 +16,5 @@ top: add      | V0, V1 keep, V0
      wind top
 DECK
 "$PROGRAM" punch squares.txt ops vars
-expect_run '1 238156708 4766994' --set V1=7001 --columns
-grep -qF 'operation card 2 (multiply) of 1000001837 and 1000001837' err
+expect_run 1 '238156708 4766994' --set V1=7001 --columns
+expect_text err 'operation card 2 (multiply) of 1000001837 and 1000001837'

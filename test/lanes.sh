@@ -2,6 +2,7 @@
 # Takes the built program, $PROGRAM, through every seven-digit number on real vectors. The turns are
 # those that the engine counted before it had lanes.
 set -eu
+. "$(dirname "$0")/helpers.sh"
 
 cat > all.txt <<'DECK'
 top: add                  | V0, V1 keep, V0
@@ -12,5 +13,5 @@ top: add                  | V0, V1 keep, V0
      wind-if-negative top | V7
 DECK
 "$PROGRAM" punch all.txt ops vars
-timeout 30 "$PROGRAM" run ops vars --set V1=1 --set V2=7 --set V3=9999999 > out
-grep -q '^finished after 1,076,634,871 turns' out
+expect_exit 0 "$PROGRAM" run ops vars --set V1=1 --set V2=7 --set V3=9999999
+expect_line out '^finished after 1,076,634,871 turns'

@@ -1,13 +1,14 @@
 #!/bin/sh
 # Runs the built program, $PROGRAM, on years of cranking and on very long chains.
 set -eu
+. "$(dirname "$0")/helpers.sh"
 
 # There are 9,592 primes below 100,000, and the last is 99,991.
-"$PROGRAM" punch "$(dirname "$0")/../decks/primes.txt" ops vars
-timeout 30 "$PROGRAM" run ops vars --set V0=100000 > out
-grep -q '  9592$' out
-grep -q '  99991$' out
-grep -q '^finished after .* turns: [0-9],[0-9]* days' out
+expect_exit 0 "$PROGRAM" punch "$decks/primes.txt" ops vars
+expect_exit 0 "$PROGRAM" run ops vars --set V0=100000
+expect_line out '  9592$'
+expect_line out '  99991$'
+expect_line out '^finished after .* turns: [0-9],[0-9]* days'
 
 # Half a million sums are wound past, forward and then back, 50,000 times. A pass takes 2 turns for
 # its two cards, 2,000,000 to wind forward and 2,000,002 to wind back.
@@ -16,24 +17,23 @@ grep -q '^finished after .* turns: [0-9],[0-9]* days' out
   awk 'BEGIN { for (i = 0; i < 500000; i++) print "add | V1, V2, V3" }'
   echo 'bottom: wind top'
 } > long.txt
-"$PROGRAM" punch long.txt ops vars
-code=0
-timeout 30 "$PROGRAM" run ops vars --max-turns 200000200000 > out || code=$?
-[ "$code" = 3 ]
-grep -q '^gave up after 200,000,200,000 turns' out
+expect_exit 0 "$PROGRAM" punch long.txt ops vars
+expect_exit 3 "$PROGRAM" run ops vars --max-turns 200000200000
+expect_line out '^gave up after 200,000,200,000 turns'
 
-"$PROGRAM" list ops vars > listed.txt
-"$PROGRAM" punch listed.txt ops2 vars2
+expect_exit 0 "$PROGRAM" list ops vars
+mv out listed.txt
+expect_exit 0 "$PROGRAM" punch listed.txt ops2 vars2
 cmp ops ops2
 cmp vars vars2
 
 tr '\n' '\r' < listed.txt > returns.txt
-timeout 30 "$PROGRAM" punch returns.txt ops3 vars3
+expect_exit 0 "$PROGRAM" punch returns.txt ops3 vars3
 cmp ops ops3
 cmp vars vars3
 
 tr 'a-zV' 'A-Zv' < listed.txt > capitals.txt
-timeout 30 "$PROGRAM" punch capitals.txt ops4 vars4
+expect_exit 0 "$PROGRAM" punch capitals.txt ops4 vars4
 cmp ops ops4
 cmp vars vars4
 
@@ -46,8 +46,9 @@ awk 'BEGIN {
     print "Place" i ": wind pLACE" i "\n" word ": wind " word
   }
 }' > long.txt
-timeout 30 "$PROGRAM" punch long.txt ops vars
-[ "$("$PROGRAM" list ops vars | grep -c '^wind -1 +0 ')" = 500000 ]
+expect_exit 0 "$PROGRAM" punch long.txt ops vars
+expect_exit 0 "$PROGRAM" list ops vars
+expect_equal 'the branches that found their own line' 500000 "$(grep -c '^wind -1 +0 ' out)"
 
 # One card that's missing puts a branch in doubt, however many lines and branches come between.
 {
@@ -55,10 +56,8 @@ timeout 30 "$PROGRAM" punch long.txt ops vars
   awk 'BEGIN { for (i = 0; i < 500000; i++) print "wind-if-zero top +0 | V1" }'
   echo 'wind top'
 } > long.txt
-code=0
-timeout 30 "$PROGRAM" punch long.txt ops vars 2> err || code=$?
-[ "$code" = 2 ]
-grep -q '^brass-mill: long.txt:500002: .*may miss its label.* line 1 ' err
+expect_exit 2 "$PROGRAM" punch long.txt ops vars
+expect_line err '^brass-mill: long.txt:500002: .*may miss its label.* line 1 '
 
 # This loop is too long for a plan, so the express and the engine take it over from each other.
 {
@@ -66,7 +65,7 @@ grep -q '^brass-mill: long.txt:500002: .*may miss its label.* line 1 ' err
   awk 'BEGIN { for (i = 0; i < 100000; i++) print "add | V2, V1 keep, V2" }'
   printf 'subtract | V0, V1 keep, V0\nwind-if-nonzero top | V0 keep\n'
 } > long.txt
-"$PROGRAM" punch long.txt ops vars
-timeout 30 "$PROGRAM" run ops vars --set V0=150 --columns > out
-grep -qx 'V2 = 15000000' out
-grep -q '^finished after 151,268,928 turns' out
+expect_exit 0 "$PROGRAM" punch long.txt ops vars
+expect_exit 0 "$PROGRAM" run ops vars --set V0=150 --columns
+expect_line out '^V2 = 15000000$'
+expect_line out '^finished after 151,268,928 turns'

@@ -1,16 +1,7 @@
 #!/bin/sh
 # Tests what the built program, $PROGRAM, punches over: real streams, links and very large files.
 set -eu
-
-# Runs a command that has to exit with 2 and print nothing, with the given words in its message.
-expect_refusal() {
-  words=$1
-  shift
-  code=0
-  timeout 30 "$@" > out 2> err || code=$?
-  [ "$code" = 2 ] && [ ! -s out ] && grep -qF -- "$words" err \
-    || { echo "$*: expected '$words', but got exit code $code: $(cat err)"; exit 1; }
-}
+. "$(dirname "$0")/helpers.sh"
 
 printf 'set 42 | V1\nprint | V1\n' > answer.txt
 "$PROGRAM" punch answer.txt ops vars
@@ -43,7 +34,7 @@ cat ops vars damaged | cmp - before
 # A named pipe isn't read to see what it holds.
 mkfifo pipe
 timeout 30 cat pipe > piped &
-timeout 30 "$PROGRAM" punch answer.txt ops pipe
+expect_exit 0 "$PROGRAM" punch answer.txt ops pipe
 wait
 cmp piped vars
 
