@@ -59,8 +59,13 @@ pub fn signed(distance: Int) -> Text {
 
 // Reads an operation's name, in any capitals.
 pub fn parse_operation_name(word: Str) -> OperationName? {
-  OperationName.all.first_where(name => word.equals_no_case_ascii(name.word))
+  names_by_initial[try word.get(0)].first_where(name => word.equals_no_case_ascii(name.word))
 }
+
+// The names that begin with each byte, since trying all of them on every line would slow a punch.
+const names_by_initial: List<List<OperationName>> = List.filled_by(256, byte => {
+  OperationName.all.filter(name => name.word[0] == u8(byte).lower_ascii())
+})
 
 // Reads a column's name, such as "V12" or "v12".
 pub fn parse_column(word: Str) -> Column? {

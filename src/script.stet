@@ -89,9 +89,9 @@ fn Draft.refuse_stray_colon(self) fails Mistake {
 fn Draft.reached_lookalikes(self) -> Set<Text> {
   var targets = Set<Text>()
   for branch in @branches {
-    for target in [branch.operations_target, branch.variables_target] {
-      if is_operation_name(target) { targets.add(target) }
-    }
+    (first, second) = (branch.operations_target, branch.variables_target)
+    if is_operation_name(first) { targets.add(first) }
+    if second != first and is_operation_name(second) { targets.add(second) }
   }
 
   var reached = Set<Text>()
