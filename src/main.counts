@@ -7,8 +7,8 @@
 @./src/calendar
 =date_of#0adde5d5 0a291044 524288 3f4880
 @./src/cards
-=Column_where#9826da1d 580693b2 262144 c7c680
-=decode_operation#d0bc514a f2febae0 65536 000e80abc37b00007b000001abc367000067000001cb107b909d7bc93b7b00010110dd7bc93b7b00010110dd7b3e807b00017b00010100017b00010110dd7b00007b000001cb107b909d7bc93b7b00010110dd7bc93b7b00010110dd7b3e807b00017b00010100017b00010110dd7b00007b000001abc37b00007b000001599b7b00017b00010110dd7b00007b000001cb1065909d65c93b6500010110dd65c93b6500010110dd653e806500016500010100016500010110dd650000650000012a32632a327b2a32652a3265abc364000064000001abc301000001000001000001
+=Column_where#9826da1d 580693b2 524288 c7c680
+=decode_operation#d0bc514a f2febae0 131072 000e80abc37b00007b000001abc366000066000001cb107b909d7bc93b7b00010110dd7bc93b7b00010110dd7b3e807b00017b00010100017b00010110dd7b00007b000001cb107b909d7bc93b7b00010110dd7bc93b7b00010110dd7b3e807b00017b00010100017b00010110dd7b00007b000001abc37b00007b000001599b7b00017b00010110dd7b00007b000001cb1064909d64c93b6400010110dd64c93b6400010110dd643e806400016400010100016400010110dd640000640000012a32622a327b2a32642a3264abc363000063000001abc301000001000001000001
 =decode_variable#7cc57b07 a129770b 262144 0001801b7483cb1083cb1083bb347f00018210dd83000180bb348100010110dd80a3b88000027d0000013e808000018000010110dd80000080000001000001
 =decode_winding#e3621a4d 37118c35 16384 d9cc80
 =encode_operation#089e4ae0 d2f7e8f5 32768 10dd8010dd7f00007b10dd7f10dd7e00006710dd7f10dd7e3f527b10dd7f10dd7d3f527b10dd7e10dd7b00007b10dd7d3f527b10dd7b3f526510dd7b10dd7b2a326310dd7b10dd7b2a327b10dd6810dd672a326510dd6710dd652a326510dd6400006410dd01000001000001
@@ -20,6 +20,8 @@
 =roles_for#2f9a5ad4 11503977 262144 10dd8000007f10dd7d00007a10dd7b00007210dd7b10dd7b10dd7b10dd7b00006410dd7b00007b000001
 =variable_code#9c2ff0e8 91f650d9 131072 000280cb107dcb107df0807d00010100007d00007f
 =without_operand#e8105084 0239e34c 32768 a3b880000001000080
+@./src/crank
+=crank#76cec330 e3fb65c7 4 10dd80000101b5e48000029acb108b8251815a7b81000001cb109aabc38b81eb8b00000100029a1b749a1b749a050e9a00029abb349a9a559a8e3f9a00059a585b91585b7b000080cb109a00000100019a0000012a3201000001
 @./src/diary
 =Diary_instant#89af40f8 1456c68c 524288 81dd80c7c680000001
 =Diary_last_ends#828d94f1 a3b44f6e 524288 10dd805c510163b080
@@ -31,11 +33,11 @@
 @./src/express
 =Progress_accept#ae103171 eb116e37 512 00028000000110dd809dac803e8080abc3809c2780000001000001000101000101000101000080
 =Progress_print#f52b0bed 1efda028 512 fd0980000080000001
-=SpareLists_borrow#84cc403a 04a0f483 512 1b7480f0808000017310dd80000180000173000080
+=SpareLists_borrow#84cc403a 04a0f483 512 1b7480f0808000017410dd80000180000174000080
 =next_start#10bbf7ef 4bae43a3 512 3e80800000703e8080000080000001
 @./src/lanes
 =Lanes_new#e3e2482f 4f99c18e 1024 2a3280
-=Lanes_run#2068a0b1 930bbbf5 131072 75c2800001801b7483440882f08001000182af2082866c8212480164c9011b7401268c0141e701af2082f08001000182518f821b7490bb3490bb34820001801b7482abc38210dd825a7b821b7487c099870001851b7492eecb9271fc927fcf017172920001850001851b7492eecb9271fc017fcf92717292000185bb34870001821b748800068710dd840001820001821810841b74911b74910001910001891b749100018f00018f16c8911810821b7490b38e902620821b7490ff22904039011b7401a3b8013f7e01bb3487c93b821b74881b7490345090bb348e3f7e9054c888bb34870001821b748af5ce8a0b16821b74825f7b01fdd101159a01fdd101bb34011216820001801b7483528382f08001000182af2082866c8212480164c9011b7401268c0141e701bb3482000080000001
+=Lanes_run#2068a0b1 930bbbf5 131072 75c2800001801b7483440882f08001000182af2082866c8212480164c9011b7401268c0141e701af2082f08001000182518f821b7490bb3490bb34820001801b7482abc38210dd825a7b821b7487c099870001851b7492eecb9271fc927fcf017172920001850001851b7492eecb9271fc017fcf92717292000185bb34870001821b748800068710dd840001820001821810841b74911b74910001910001891b749100019000019016c8911810821b7490b38e902620821b7490ff22904039011b7401a3b8013f7e01bb3487c93b821b74881b7490345090bb348f3f7e9054c888bb34870001821b748af5ce8a0b16821b74825f7b01fdd101159a01fdd101bb34011216820001801b7483528382f08001000182af2082866c8212480164c9011b7401268c0141e701bb3482000080000001
 =Lanes_scout#3c046389 cb17d307 131072 75c2801b7482abc38210dd82ed6882000080000001
 =Small_where#398dbbcc ab021bcf 4194304 cb1080cdcb80000080
 =fill_constants#2e80c523 fee926ae 262144 585b801b7483000382c93b82000101dbb58200018200010110dd82c93b821b7490bb3490bb3482000001000001000080
@@ -49,28 +51,27 @@
 =span#44bca482 b422397a 65536 10dd80b6847cfa487f
 @./src/loops
 =find#06ccd64b f6a0d57d 8192 1030801b748600058600048200018000018000016a00016b00018200018540e086253e82000286000168bb348600018010dd800005680004680001010001010001640001660004680001010001010001640001660001681b746dabc36c00016cbb346c43af681b746b3e806bbb346a00006630fd64000001000080
-@./src/main
-=crank#0bb65082 e3fb65c7 4 10dd80000101b5e48000029acb108b8251815a7b81000001cb109aabc38b81eb8b00000100029a1b749a1b749a050e9a00029abb349a9a559a8e3f9a00059a585b91585b7b000080cb109a00000100019a0000012a3201000001
 @./src/meter
 =Meter_idle#99127c3e 00000000 33554432 000080
 =Meter_new#7b365a8f ee271e98 512 585b801b7494a3b8941b7486f08078000186af2086866c8312488464c9831b7481268c8141e701000186bb3494000080
 @./src/mill
-=Number_where#fce67271 ab021bcf 67108864 cb1080cdcb80000080
-=Places_where#1a044ffd afdcce09 32768 b78280
+=Number_where#fce67271 ab021bcf 33554432 cb1080cdcb80000080
+=Places_where#1a044ffd afdcce09 65536 b78280
 =divide#953d4eb6 45be79bb 524288 10dd800000013dd9803e808000018000010100018000010110dd804f0680756980f08080000171af2080866c8012487164c9711b7401268c0141e7011b7480f08080000171af2080866c8012487164c9711b7401268c0141e70128da80f08001000180af2080866c8012487164c9711b7401268c0141e701345080f08001000180af2080866c7412488064c9801b746f268c6f41e701ecf780000001000001
 =remainder#4534128c af555211 524288 10dd80000001dd1c80f08001000180af2080866c8012480164c9011b7401268c0141e7011b7480f08080000101af2080866c8012480164c9011b7401268c0141e70128da80f08080000173af2080866c8012480164c9011b7401268c0141e701345080f08080000101af2080866c8012480164c9011b7401268c0141e7014d4580
 @./src/notation
-=operation_text#a28ddd7e b4c666c6 65536 10dd8010dd7f00007c10dd7f10dd7e00007810dd7f10dd7e2a327b10dd7e10dd7c2a327b10dd7d10dd7900007910dd7c2a327910dd7b2a327510dd7b9a077b10dd5f00005f10dd01000001000001
+=name_of#dd52db2b 16c71433 65536 10dd8010dd7f00007c10dd7f10dd7e00007810dd7f10dd7e00007b10dd7e10dd7c00007b10dd7d10dd7900007910dd7c00007910dd7b00007510dd7b10dd7b00000110dd7b10dd7b00007910dd7810dd7800007510dd7710dd7700007710dd5f00005f10dd01000001000001
+=operation_text#a28ddd7e 20f6c62d 65536 abc38010dd7f00017b10dd7f10dd7e00017b10dd7f00017500017b2a327d10dd7fe2157910dd7e257b7b10dd7d10dd7d10dd7b10dd7910dd5f10dd0100007d000001
 =parse_column#311c8646 048fb9c7 131072 cb10800001800002803e80801b7401cb10012e1601253e0100028000018000010110dd80000180cb10010001010002013e80011b7401cb10012e1601253e0100020100010100010100010110dd80abc380cb1080cb108000018000010110dd80c93b8000010110dd803e8080000180000101000180000101000080000001000001
 =parse_number#3c15d67e d674eea4 8192 abc3803e8080000180000101000080000001
+=parse_operation_name#fc01fd90 e08dc91f 32768 cb10801b748000018000010110dd80c93b801b748110dd81585b8000017d000281000180bb347d00016010dd80000180000160000080000001
 =signed#695b89f3 5d287aba 16384 1b74802a327d2a327f
 =variable_text#5a371e42 528ca62c 131072 7ab98000017d00017f000080
-=wind_word#839713d0 401eb70f 131072 00058000007c00007c00007c00007c000001
 =with_places#52f2dbe3 94ef7af1 32768 10dd80000001313c80
 @./src/own_cards
-=Tally_add_cards#bd362bac a6cece4b 32768 93a280b78280000001
-=Tally_add_operation#6414f534 4f99c18e 32768 2a3280
-=Tally_end_group#90822ca7 9ffee2b0 32768 f578801b740110dd01253e0100010100010100028010dd0100010100028010dd6810dd6800010110dd8010dd8010dd7b10dd8000016300028081eb01000180000080
+=CardCounts_add_cards#775cde41 a6cece4b 32768 93a280b78280000001
+=CardCounts_add_operation#34a6e403 4f99c18e 32768 2a3280
+=CardCounts_end_group#a61fbecc 9ffee2b0 32768 f578801b740110dd01253e0100010100010100028010dd0100010100028010dd6810dd6800010110dd8010dd8010dd7b10dd8000016300028081eb01000180000080
 @./src/plan
 =Block_cursor#dec283be 00000000 8192 000080
 =ColumnSet_add#996eaa0f 293a8ea6 32768 31ad80
@@ -111,17 +112,18 @@
 @./src/rota
 =Draft_add_shift#f419a2c0 51a66f3e 2 0001801b74842541841b7496b3af96bb34840001801b74969e6596000101bb349610dd80000180cb1001585b010001011b7401000201000101000201cdcb017d9701000201000101bb340100010110dd802a32010001801b7496bb34960001801b7484904184000080
 @./src/script
-=Draft_add_line#0ed6f3b9 dd490299 32768 abc380bb3480000169abc380bb346700018010dd80000167000180abc38082516710dd673e8060585b0100016700000110dd80000168abc38000018010dd803e8080abc380585b80000001000080000001
-=Draft_add_operation#7139943b e3b27e27 32768 b232801b74843e808400017bbb348400017f10dd8010dd7b3e806800016810dd7b00017b43af7b000001abc37f10dd7f00017f30fd8004ba01000001
+=Draft_add_line#0ed6f3b9 db7f289d 32768 abc380bb3480000169abc380bb346700018010dd80000167000180abc38082516710dd673e806000010100016700000110dd80000168abc38000018010dd803e8080abc380585b80000001000080000001
+=Draft_add_operation#7139943b ecc8863c 32768 d9d18010dd8010dd7b3e806800016810dd7b00017b43af7b000001abc37f10dd7f00017f30fd802a32010000012a3201
+=Draft_measure_branches#58220c45 0d45707f 4 585b801b7496abc39610dd9610dd012a32019041962a3201000080
 =Draft_position#c4d856b8 00000000 8192 000080
-=distance#b8c6002c 72c84eea 8192 abc38000018000036d2a3201abc36d8e2d6dcb1080cb108000018000010110dd80c93b8000010110dd800000802a3201000001000001
-=distance#e7ac9d61 b9f76a5d 8192 abc38000018000036d2a3201abc36d5ed06dcb1080cb108000018000010110dd80c93b8000010110dd800000802a3201000001000001
+=distance#b8c6002c 37589ffb 8192 abc38000018000036d2a3201abc36dc2e36dcb1080cb108000018000010110dd80c93b8000010110dd800000802a3201000001000001
+=distance#e7ac9d61 ab3446ce 8192 abc38000018000036d2a3201abc36d71fc6dcb1080cb108000018000010110dd80c93b8000010110dd800000802a3201000001000001
 =is_label#ea7d1bdd 56dc9da6 8192 cb10801b748000018000010110dd80cb1080cb1070cb1080cdcb010001800002802a3270000080
-=parse#34164aab d533d957 4 ba8a801b749b12e39bbb349bb68401585b801b7496abc39610dd9610dd012a3201904196000001abc3800001800001011b7401000201000201cdcb017d9701000201000201bb340100010110dd802a3201000080
-=parse_operation#e8db5cd0 5234aa64 32768 00028010dd7b00007b00027f10dd6700006700027f10dd7b00006100027f10dd7babc37b00007b00000100027f10dd7b00000100027f10dd7babc37b00007b00000100027d10dd7b00007b00027b10dd7babc37b00007b04ba0100026710dd6500006300026610dd64abc36400006400000100026510dd6500006500020110dd01000001000001
+=parse_operation#e8db5cd0 7d0a727c 32768 10dd8010dd7b00007b10dd7f10dd6700006710dd7f10dd7b00006110dd7f10dd7babc37b00007b00000110dd7f10dd7b00000110dd7f10dd7babc37b00007b00000110dd7d10dd7b00007b10dd7b10dd7babc37b00007b04ba0110dd6710dd6500006310dd6610dd64abc36400006400000110dd6510dd6500006510dd0110dd01000001000001
 =parse_places#633a76dc d03b1d04 16384 abc380cb1080cb108000018000010110dd80c93b8000010110dd803e808000018000010100018000010110dd8000008004ba01
 =parse_variable#d8ecb670 0909ccab 131072 121680f57880585b7d00017f000180a0a38010dd8000018004ba0110dd01abc301000101abc38000028000027d10dd0100010100010104ba0100008004ba010000012a3201
 =parse_variables#d36c8827 ff3cb71d 32768 585b801b748310dd82000182000101abc382bb3482000001000080
+=read_lines#0f988517 dd42f7b3 4 43af801b749b12e39bbb349bb68401000080
 =winding_of#26307979 e6c7fb8d 8192 99eb80abc380000080000001000001
 @./src/stretch
 =State_engine#b60d7eaf 744028e5 4 43af801b7494599b94ea0794000194000101000194bb34942a3280
@@ -147,14 +149,14 @@
 =scope_of#5d7ef603 deac5313 32 000180cb108310dd83cb10811b748110dd810001810002830001811b748810dd880002860001801b7482bb348010dd8000017d000180bb34881b7483bb3481000080
 @std/cores
 =Deal_Dealer_next#88403f70 4f99c18e 4096 2a3280
-=Deal_deal#397e6792 3de78db5 4096 abc38004ba7b10dd80cb108000026f1b746d00006b00006e7446803a2f0100018000028061128000028000028010dd8000007fcaa97b
+=Deal_deal#397e6792 3de78db5 4096 abc38004ba7b10dd80cb108000026f1b746c00006a00006e7446803a2f0100018000028061128000028000028010dd8000007fcaa97b
 =Deal_drew#8eb6bca9 8dabef5e 512 0002801375702a3280
 =Deal_next#75e64ed5 11cf7470 4096 95c680585b7ae4257a585b0100017f00028013757c00028000027c000179585b8000028010dd7c10dd7b585b7910dd8000017f000080000001
 =Deal_next#fb0b66c2 4f99c18e 4096 2a3280
 =Deal_store#f36c3417 b356655b 512 0002800001019e6880cb1080d02980000101000101000080
 =Deal_take_turn#7ca739f8 75892b6a 4096 10dd80cb108000007a0001801b748010dd801b7480da0c8083b87b00018010dd8000007f00007b
 =Deal_wake_waiters#a540ba7f 9884fc83 2048 000280585b7f000080
-=add_results#2a1e8528 fc002d89 512 dbd3801b748022736e0001801b7480f0808000010110dd80abc380000280585b0100018000010110dd8000018000010110dd802a320110dd8000026e585b6c585b6e000101000080
+=add_results#2a1e8528 fc002d89 512 dbd3801b748022736e0001801b7480f0808000010110dd80abc380000280585b0100018000010110dd8000018000010110dd802a320110dd8000026e585b6e585b6e000101000080
 =compute_item#76bd7d5e 502f141d 512 10dd803e8080000101585b8010dd8000018000010100010100038000000110dd8067458010dd80825180000180000101000080000070000001
 =fold_share#504aa51a 487a95b4 8 00018010dd8e585b8e00018e000292585b9284d992585b8b585b9100019100038e585b8cabc38c00017c10dd8c10dd8c00018c10dd0110dd01585b0100018c00018c00018e000001000080
 =memory_left#7b39e124 7d56c68a 4096 3e808000010100018010dd803e808000010100018010dd80000180c77580000001
@@ -173,8 +175,8 @@
 =Bytes_int_by_words#b349f68d 1361bb06 16384 303e80cb106a86c86a00010161ab6a10dd6a1b746a503f0100010161ab0110dd0100010100010110dd0181c201000101000101503f6a00010161ab6a10dd6a00016a00010110dd6a0b606a00010100010110dd6a00016a000001cb1080cb1068000268e6816800010161ab6810dd68000168000001cb108033ef801b74011b740100018059400110dd80c93b01000168cb106b909d6bc93b6b00010110dd6b00016b00010110dd6be76b6b00006b000001000080000001
 =Bytes_parse_digits#83df6be4 a61ca838 131072 10dd8010dd801b7480000101abc38000018000010110dd800000802a3201
 =Bytes_quick_int#93b3fae6 a5684235 131072 10dd801b7480000066cb108033ef801b74801b748000017a59408010dd803f52802a327a
-=Bytes_starts_with_no_case_ascii#ecb080f8 ddb8cc58 32768 1b74800000011b74802a3201cb10800001011b740160b3010002010001011b740151210183f801000101000201f080011b740160b3010002010001011b740151210183f8010001010001013a60012a3280
-=Bytes_starts_with_words_no_case#0f83923a b9589f3f 32768 cb10806c7f01998201000001cb1080080f8010dd69cb1069cb1069bb3401000169cb1069cb1069bb346900016110dd6956cf65cb1065bb340100016556cf65cb1065bb340100016510dd6570f665cb1065bb340100016570f665cb1065bb3401000165253e65000169000069
+=Bytes_starts_with_no_case_ascii#ecb080f8 ddb8cc58 65536 1b74800000011b74802a3201cb10800001631b746b60b36b0002630001631b740151210183f801000101000263f080631b746b60b36b0002630001631b740151210183f8010001010001633a60632a3280
+=Bytes_starts_with_words_no_case#0f83923a b9589f3f 65536 cb10806c7f7c99827c000001cb107f080f7e10dd7bcb107bcb107bbb340100017bcb107bcb107bbb346700017b10dd7b56cf7bcb107bbb340100017b56cf7bcb107bbb340100017b10dd7b70f67bcb107bbb340100017b70f67bcb107bbb340100017b253e7b00017b00007b
 =Char_is_space#fad1b8a0 157a1e6f 65536 1b7480cb1080cb1080253e8000008010dd0110dd0110dd01cb1001cb100110dd0110dd0110dd0110dd01253e01000001
 =F32_trunc#3562790d e448be57 67108864 787780000001000080
 =Int_zero_pad#e887de2e 4f99c18e 65536 2a3280
@@ -183,11 +185,10 @@
 =List_put_le#4d1889d4 b26cfaf9 131072 ceb480
 =List_put_le#ddc501f7 3d5c67f1 65536 b9ee80
 =List_put_le#f232c5f2 44e0d143 32768 769380
-=Map_find#bbc17999 d5a099e4 65536 1b748000016f1b74733e807300016bbb347300016e00006f78a58010dd80585b8043af01000180abc301585b0143af0178a501abc30100010100010100000124e780599b7dc93b7d000101a3b87f00017200017f00048000007d00007f82517200016f000171000072000001
-=Map_find_room_by_probing#05ed5408 83fbf4f0 128 0f7880585b7b78a580585b8043af014a6d8078a57546ba75000075abc380abc301585b0143af01585b010004800000010000802a3201000001
+=Map_find#bbc17999 d5a099e4 65536 1b748000016f1b74733e807300016bbb347300016e00006f78a58010dd80585b8043af01000180abc301585b0143af0178a501abc30100010100010100000124e780599b7dc93b7d000160a3b87f00017200017f00048000007d00007f82517200016f000171000072000001
 =Map_position_or_insert#9ef52edf 3e30ce52 16384 abc38000007e733c7e
-=Map_probe#5f900ac8 ecea4d65 1024 43af801b7480aad68078a57f00010110307f1b747f00007f000001599b7c3f527c3f7e01000001
-=Map_put#87fab370 abdf936e 8192 cb10802a32011b748000016f1b74733e8072000101bb347200016f10dd6f0001011b746f00016f78a58010dd80585b8043af0124e780599b01c93b01000101a3b88000017200018010dd8000010110dd801b7480000201c45380645201000280000180a38f730001010001730005800001018cf58000bd73000180000080000001000001
+=Map_probe#5f900ac8 ecea4d65 1024 43af801b7480aad68078a57f00010110307f1b747f00007f000001599b7c3f527c3f7e6e000001
+=Map_put#87fab370 abdf936e 8192 cb10802a32011b748000016f1b74733e8072000101bb347200016f10dd6f0001011b746f00016f78a58010dd80585b8043af0124e780599b01c93b01000101a3b88000017200018010dd8000010110dd801b7480000201c45380645201000280000180a38f720001010001720005800001018cf58000bd72000180000080000001000001
 =Parts_list#ed1352f8 ebdb8ffd 32768 000280000001abc382bb348100018010dd82000181000080
 =Slice_all#da7ac0a2 5028eb25 32 0001801b7485cb1084cb1084cb1001cdcb01000101000284cb1001cdcb0100010100020110dd01253e01000101000284bb3484000001000080
 =Slice_any#96a62722 bbc53896 256 0001801b748310dd8200007ebb348100007e
@@ -195,7 +196,6 @@
 =Slice_join#2be6c29d aff00d68 65536 0001801b7484cdd2830001801b74841b748310dd811b7467000167000181000181bb3483000080
 =Str_char_count#bf2015fa 74758c23 131072 001980
 =Str_is_blank#7a7649dc 9b39c4fc 32768 0001801b7482abc3823e8082cb1080cb100110dd8010dd80bb3480000080000001
-=Str_lower_ascii#e402fce6 4f99c18e 32768 2a3280
 =Str_next_char#c6de41f8 e8b362df 65536 10dd800000011b74803f528075c2011b7401cb10012e1601253e010002010000012a3201
 =Str_pad_end#913f5b29 eb625d66 131072 e0f6801b7488bb3488000080
 =Str_parse_any_int#1a829b24 e6c854e6 16384 1b7480253e80000280cb1080000180000180909d800000010001801b748267928000006d0002807d9780f04a800002801b748010dd808e5201000001000280a447013f5280
@@ -206,11 +206,10 @@
 =Text_add_any_int#d4608b4b bc03e0ef 131072 49ce801375791b7480380e800b6f631b7463278960406162b39c631b7401bd3f0157bf0136e1011b7401278901e88f01c67301b39c01
 =Text_add_int#b94fedba f617a545 524288 cb10801b7480271f7f585b7c000080
 =Text_add_padded#993e9857 19f9ea18 65536 10dd80cb10801b74803930801b745e0001011b745efbb301c93b5e2f205e
-=Text_lower_after#8df804d4 cff5685e 32768 0001801b74866792864ee301bb3486000080
-=Text_lower_from#e05ea830 4f99c18e 32768 2a3280
+=Text_lower_after#8df804d4 cff5685e 64 0001801b74856792854ee301bb3485000080
 =Wide__fit#50366f34 2fecc563 1048576 2a728000017e00017e10dd807ffb80000001
 =WordParts_list#fbe7c2b9 1abea02a 131072 0001800001831b748410dd8310dd8110dd8110dd81253e81000283bb348110dd8300018054c881bb34811b748310dd8310dd8210dd8210dd82253e8200028300017dbb3482000180bb347b86447c5a647bbb34799def7910dd0110dd0110dd01253e01000279000179bb3401000179abc377bb345d00017700018110dd83000181000080
-=add_cell#e222fd5b f94887c0 16384 00bd8046ba8018868082516a2a326a000001
+=add_cell#e222fd5b f94887c0 16384 00bd8046ba801886808251692a3269000001
 =ascii_prefix_size#0c0b6378 aeaa3175 64 cb108030fd771b74801b748010dd79000101ee00797fbb800001801b7488cb108838b901e04088cad980000180a8bc0171fc01ae9201000180bb34741b747ccb107c38b901e0407c5f7b74310501f57874000174bc7f0170270100010100010110dd80000101000180000080
 =build_table#80094de2 59939b62 16 43af801b748010dd8010dd8000010110dd801b7480585b791b748010dd7f585b7f43af01bb347f585b801b749312e3933f7e9310dd80f43580bb34012a3201
 =count_first_bytes#ed483580 6053d2a7 131072 0001801b748a909d8abb348abb348a000080
@@ -223,7 +222,7 @@
 =every_variant_write_for_Written#45addc11 2360f654 131072 00078000007c00007c00007c000077000072000078000001
 =first_index_in_long#f26f7ff3 7cfafb2c 4 f080801b7496bb34961b74a07461a0000296000101bb3496bb34801b748a74618a00028000010100018010dd80000080bb34011b7401af200138b901e040015f7b01d5e601f57801000001319901
 =four_digits_to_ascii#121f4ab4 35a24ced 262144 71f8801b7485719c84000080
-=next_lead#27c4a160 08711906 1024 e17b8000010110308010dd800002803bab0120c180000180e76b0199c701fc4701bb3401345001bb34013c8001000101000101cb1d010001801b7485a3b885e8658500028499c701fc4784bb3484345080bb34803c806f0001800001847a02841b74804e748000028013757c000080
+=next_lead#27c4a160 08711906 1024 e17b8000010110308010dd800002803bab0120c180000180e76b6e99c701fc476ebb346e345001bb34013c800100010100016ecb1d6e0001801b7485a3b885e8658500028499c701fc4784bb3484345080bb34803c80010001800001847a02841b74804e748000028013757c000080
 =quick_hash_native#7b9914ad 9493997b 131072 9a598055c50165e501000101331480779b80779b01689e8055c50165e501000101331480779b01779b80aeb080cb1080c99c017c998065e5801cd380000080
 =u64_div_wide#9065de7e 2c9f43ee 16777216 cb1080000001858a80
 =u64_mul_high#98b4209f 942dc7f2 16777216 b97480
@@ -232,11 +231,11 @@
 =has_mark#86c11b49 03c10b58 128 f080801b748610dd8546ba7e46ba01000001bb3485000080
 @std/tasks
 =DeadlineScope_restore#e60d52de 4f99c18e 2048 2a3280
-=Notify_wait#e4b23075 d8404a60 4096 345080cb1080dbd3805415011b7401064401dbd301620780
-=Notify_wait_as#5238605a ff1948f3 4096 60d780000080000001000001000001000001
+=Notify_wait#e4b23075 d8404a60 2048 345080cb1080dbd3805415011b7401064401dbd301620780
+=Notify_wait_as#5238605a ff1948f3 2048 60d780000080000001000001000001000001
 =Notify_wake_all#6ff9f31a 4f99c18e 1024 2a3280
 =is_canceled#cc8bc2ca 4f99c18e 2048 2a3280
-=uncanceled#da634b11 bb1be70a 4096 345080cb1080dbd3805415011b7401064401dbd301ed1e80
+=uncanceled#da634b11 bb1be70a 2048 345080cb1080dbd3805415011b7401064401dbd301ed1e80
 @std/time
 =Date_from_day_number#ea7b8f65 749923e2 524288 040a80
 =date_at#6f695d53 eef6c7fc 524288 86a680bb347ff0807b10dd80e8fb791b6875a7806b00017527897910dd8010dd7f10dd7f10dd7f00017d00017fa21980
