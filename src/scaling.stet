@@ -29,7 +29,7 @@ inline fn scale_sizes(number: u64, up: u64, down: u64) -> (Number, Number)? {
   (try Number.of(quotient), Number(left_over))
 }
 
-pub spec fn is_scaled(scaled: (Number, Number)?, whole: Int, down: Int) -> Bool {
+spec fn is_scaled(scaled: (Number, Number)?, whole: Int, down: Int) -> Bool {
   if down == 0 or size_of(whole / down) > max_number { return scaled is none }
   scaled is some((answer, rest)) and answer == whole / down and rest == size_of(whole % down)
 }
