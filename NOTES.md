@@ -40,6 +40,8 @@ There are none.
     even over a stopped `punch`'s line, since the other chain may be the old deck's.
 
 ## Other rules
+These are the rules that aren't in SPEC.md, or in README.md and its reference, REFERENCE.md.
+
 ### Runs
 - Cards are numbered from 1 on each chain. A chain that has run out is named by the number that its
   next card would have had, with "end of chain".

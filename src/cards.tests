@@ -6,7 +6,7 @@ test "operation cards, punched by hand" {
     == ['0', 255, 255, 255, 253, 0, 0, 1, 2]
 }
 
-test "each operation has the code that README.md gives" {
+test "each operation has the code that REFERENCE.md gives" {
   still = Winding { operations: 0, variables: 0 }
   chain: List<Operation> = [
     :work(:add),

@@ -1,5 +1,5 @@
-// What arithmetic costs on real wheels, as README.md gives it, and why sums of digits give the same
-// count. This is only for proofs.
+// What arithmetic costs on real wheels, as REFERENCE.md gives it, and why sums of digits give the
+// same count. This is only for proofs.
 
 // The wheels that carry when `b` is added to `a`. `carry` comes into the lowest wheel.
 spec fn carries(a: Int, b: Int, carry: Int) -> Int {

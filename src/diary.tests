@@ -1,4 +1,5 @@
-// Compares the diary with a slow model of README.md, which lives through a rota a minute at a time.
+// Compares the diary with a slow model of REFERENCE.md, which lives through a rota a minute at a
+// time.
 import random
 import ./calendar { time_text, weekday_names }
 

@@ -60,7 +60,7 @@ pub spec fn exact_answer(arithmetic: Arithmetic, first: Int, second: Int) -> Int
   }
 }
 
-// README.md's prices, on wheels that move one at a time.
+// REFERENCE.md's prices, on wheels that move one at a time.
 pub spec fn exact_turns(arithmetic: Arithmetic, first: Int, second: Int) -> Int {
   claim result >= 0
 

@@ -1,4 +1,4 @@
-// Compares the engine with a slow model of README.md, which moves each chain a card at a time.
+// Compares the engine with a slow model of REFERENCE.md, which moves each chain a card at a time.
 import random
 import ./cards { Condition, Deck, Operation, Role, Variable, Winding }
 import ./draws

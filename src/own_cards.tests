@@ -119,8 +119,8 @@ test "every branch that's punched lands on its label" (seed: u64) {
   }
 }
 
-// The rule in README.md, a clause at a time. Returns the numbers of the lines that have the branch
-// refused.
+// The rule in REFERENCE.md, a clause at a time. Returns the numbers of the lines that have the
+// branch refused.
 fn lines_against(lines: [Line], branch_at: Int) -> List<Int> {
   branch = lines[branch_at]
   if not branch.is_branch() or branch.labeled is :operations | :neither { return [] }

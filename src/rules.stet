@@ -1,5 +1,6 @@
-// README.md's rules for the engine, as claims use them. The plain engine and the express are both
-// proved to follow these. Nothing here runs, and it shares no code or price with either of them.
+// REFERENCE.md's rules for the engine, as claims use them. The plain engine and the express are
+// both proved to follow these. Nothing here runs, and it shares no code or price with either of
+// them.
 import ./cards { Condition, Deck, Operation, Role, Variable, Winding }
 import ./carrying { size_of }
 import ./mill { Arithmetic, Places, exact_answer, exact_turns }

@@ -1,5 +1,5 @@
-// A slow model of the mill for tests. It moves one decimal wheel at a time, as README.md describes,
-// and shares no code with the real one.
+// A slow model of the mill for tests. It moves one decimal wheel at a time, as REFERENCE.md
+// describes, and shares no code with the real one.
 
 // Wheels, with the units first. There are enough for a product or a dividend that's stepped up.
 type Wheels { digits: List<Int> }
