@@ -97,9 +97,9 @@ inline fn put_time_of_day(edit line: [u8], at: Size, seconds: u32) -> Size {
   minutes = seconds / 60
   fields = u64(minutes / 60) | (u64(minutes % 60) << 24) | (u64(seconds % 60) << 48)
 
-  // A division would mix the three fields. For any n below 100, n * 103 / 1024 rounds down to n /
-  // 10, and n * 103 fits its three bytes. The shift spills each product's low bits into the field
-  // below, so the mask keeps just the four bits of each tens digit.
+  // Dividing by 10 would mix the three fields. But for any n below 100, n * 103 / 1024 has the same
+  // whole part as n / 10, and n * 103 fits its field. The shift spills each product's low bits into
+  // the field below, so the mask keeps just the four bits of each tens digit.
   tens = ((fields * 103) >> 10) & 0x000f_0000_0f00_000f
   line.store_le64(at, blank_clock | tens | ((fields - tens * 10) << 8))
   line.store_le16(at + 8, 0x2020)
